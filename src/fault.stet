@@ -5,3 +5,7 @@ pub type Fault =
   | reset(before: Moment, after: Moment)
   | half_turn(before: Moment, after: Moment)
   | conflicting_samples(at: Moment)
+  // Nothing had been measured yet, or ever.
+  | no_calibration
+  | expired_calibration(id: Text, at: Moment)
+  | conflicting_calibrations(id: Text, rival_id: Text)
