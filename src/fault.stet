@@ -9,3 +9,10 @@ pub type Fault =
   | no_calibration
   | expired_calibration(id: Text, at: Moment)
   | conflicting_calibrations(id: Text, rival_id: Text)
+  | calibration_unavailable(why: Text)
+  // The link leads back to a frame that the chain has already passed.
+  | circular
+
+// A link is named by its frame, which has one parent at a time. That's unknown without a
+// calibration.
+pub data BrokenLink { frame: Text, parent: Text?, fault: Fault }
