@@ -1,0 +1,37 @@
+// Which stretches of a frame's motion to fetch. Instants that are close together share a request,
+// and the motion far from any instant is never fetched.
+
+// A failed request costs all of its window's sightings, so a window spans only so many times the
+// longest allowed gap.
+const max_gaps_per_window = 60
+
+// The first and last instants that it serves.
+pub data Window { first: Moment, last: Moment }
+
+pub fn Window.serves(self, at: Moment) -> Bool { @first <= at <= @last }
+
+// The times to fetch samples for, with both ends included.
+pub fn Window.reach(self, max_gap: Duration) -> (Moment, Moment) {
+  // No sample that an instant could use is left out.
+  claim every at: Moment, sampled: Moment {
+    if @serves(at) and (sampled - at).abs() <= max_gap { result.0 <= sampled <= result.1 }
+  }
+
+  (@first - max_gap, @last + max_gap)
+}
+
+// Returns the windows in order of time.
+pub fn around(instants: [Moment], max_gap: Duration) -> List<Window> {
+  var windows = List<Window>()
+  for at in instants.sorted() {
+    if edit windows.last() is some(window)
+        and at - window.last <= max_gap * 2
+        and at - window.first <= max_gap * max_gaps_per_window {
+      window.last = at
+    } else {
+      windows.push(Window { first: at, last: at })
+    }
+  }
+
+  windows
+}
