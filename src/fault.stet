@@ -5,6 +5,7 @@ pub type Fault =
   | reset(before: Moment, after: Moment)
   | half_turn(before: Moment, after: Moment)
   | conflicting_samples(at: Moment)
+  | motion_unavailable(why: Text)
   // Nothing had been measured yet, or ever.
   | no_calibration
   | expired_calibration(id: Text, at: Moment)
@@ -12,6 +13,8 @@ pub type Fault =
   | calibration_unavailable(why: Text)
   // The link leads back to a frame that the chain has already passed.
   | circular
+  // The position is too large for a floating-point number.
+  | overflow
 
 // A link is named by its frame, which has one parent at a time. That's unknown without a
 // calibration.

@@ -1,0 +1,108 @@
+// Carries each sighting along its chain to the map.
+import ./chain { Link, Rig }
+import ./fault { BrokenLink }
+import ./pose { Point, Pose }
+import ./recording { Recording }
+import ./sightings { Entry, Key, Roll, Sighting }
+
+// A link, and where its frame was at the instant.
+pub data Step { link: Link, pose: Pose, source: Source }
+pub type Source = calibration(id: Text) | samples(before: Moment, after: Moment)
+
+pub data Placement { point: Point, steps: List<Step> }
+
+pub type Outcome =
+  | placed(Sighting, Placement)
+  | rejected(Sighting, BrokenLink)
+  | unreadable(why: Text)
+  | disputed
+
+pub data Verdict { key: Key, outcome: Outcome }
+
+// The instants at which each moving frame's pose is needed.
+pub fn instants_needed(sightings: [Sighting], rig: Rig) -> Map<Text, List<Moment>> {
+  var instants = Map<Text, List<Moment>>()
+  for sighting in sightings {
+    // `place` reports a broken chain, and reads no motion for it.
+    links = rig.chain(sighting.frame, sighting.at) catch _ { continue }
+    for link in links {
+      if link.mount is none { instants.get_or_insert(link.frame, []).push(sighting.at) }
+    }
+  }
+
+  instants
+}
+
+pub fn place_all(roll: Roll, rig: Rig, recording: Recording) -> List<Verdict> {
+  // Every sighting appears once.
+  claim result.map(verdict => verdict.key) == roll.entries.keys()
+
+  roll.entries.map((key, entry) => Verdict { key, outcome: judge(entry, rig, recording) })
+}
+
+fn judge(entry: Entry, rig: Rig, recording: Recording) -> Outcome {
+  claim if result is :placed(sighting, placement) {
+    identical(entry, :seen(sighting)) and is_sound(placement, sighting, rig)
+  }
+
+  match entry {
+    :unreadable(why) => :unreadable(why)
+    :disputed => :disputed
+    :seen(sighting) => {
+      placement = place(sighting, rig, recording) catch broken {
+        return :rejected(sighting, broken)
+      }
+
+      :placed(sighting, placement)
+    }
+  }
+}
+
+// The steps lead from the sighting's frame to the map, by the links and the calibrations of its own
+// instant.
+spec fn is_sound(placement: Placement, sighting: Sighting, rig: Rig) -> Bool {
+  chain.leads(placement.steps.map(step => step.link), sighting.frame, chain.map_frame)
+    and every step in placement.steps { rig.had(step.link, sighting.at) and uses_its_mount(step) }
+}
+
+spec fn uses_its_mount(step: Step) -> Bool {
+  if step.link.mount is some(mount) {
+    identical(step.pose, mount.pose) and step.source == :calibration(mount.id)
+  } else {
+    step.source is :samples(_, _)
+  }
+}
+
+fn place(sighting: Sighting, rig: Rig, recording: Recording) -> Placement {
+  claim if succeeds { is_sound(result, sighting, rig) }
+
+  links = rig.chain(sighting.frame, sighting.at)
+  steps = links.map(link => resolve(link, sighting.at, recording))
+  Placement { point: carry(sighting.point, steps), steps }
+}
+
+fn resolve(link: Link, at: Moment, recording: Recording) -> Step {
+  claim if succeeds { identical(result.link, link) and uses_its_mount(result) }
+
+  if link.mount is some(mount) {
+    return Step { link, pose: mount.pose, source: :calibration(mount.id) }
+  }
+
+  reading = recording.read(link.frame, at) catch fault {
+    fail BrokenLink { frame: link.frame, parent: link.parent, fault }
+  }
+
+  Step { link, pose: reading.pose, source: :samples(reading.before, reading.after) }
+}
+
+fn carry(start: Point, steps: [Step]) -> Point {
+  var point = start
+  for step in steps {
+    point = step.pose.to_parent(point)
+    if not point.is_finite() {
+      fail BrokenLink { frame: step.link.frame, parent: step.link.parent, fault: :overflow }
+    }
+  }
+
+  point
+}
