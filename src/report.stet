@@ -1,0 +1,120 @@
+// The line of JSON that's printed for each sighting.
+import json { Json }
+import ./fault { BrokenLink, Fault }
+import ./placing { Placement, Step, Verdict }
+import ./sightings { Sighting }
+
+type Status = placed | rejected
+
+// A field that's none is left out.
+data Line {
+  id: Text? = none,
+  record: Text? = none,
+  status: Status,
+  label: Text? = none,
+  at: Moment? = none,
+  frame: Text? = none,
+  x: F64? = none,
+  y: F64? = none,
+  chain: List<LinkLine>? = none,
+  link: LinkLine? = none,
+  reason: Text? = none,
+  explanation: Text? = none,
+}
+
+data LinkLine {
+  frame: Text,
+  parent: Text?,
+  calibration: Text? = none,
+  samples: (Moment, Moment)? = none,
+}
+
+Line is Json
+
+pub fn line(verdict: Verdict) -> Text {
+  unnamed = match verdict.outcome {
+    :placed(sighting, placement) => placed(sighting, placement)
+    :rejected(sighting, broken) => rejected(sighting, broken)
+    :unreadable(why) => bad_record("unreadable_sighting", "the log's record can't be read: {why}")
+    :disputed => bad_record("conflicting_sightings", "the log has different records with this id")
+  }
+
+  json.encode(match verdict.key {
+    :id(id) => Line { ..unnamed, id }
+    :record(record) => Line { ..unnamed, record }
+  })
+}
+
+fn about(sighting: Sighting, status: Status) -> Line {
+  Line { status, label: sighting.label, at: sighting.at, frame: sighting.frame }
+}
+
+fn placed(sighting: Sighting, placement: Placement) -> Line {
+  Line {
+    ..about(sighting, :placed),
+    x: to_micrometre(placement.point.x),
+    y: to_micrometre(placement.point.y),
+    chain: placement.steps.map(step => link_line(step)),
+  }
+}
+
+// Adding zero turns -0 into 0.
+fn to_micrometre(metres: F64) -> F64 { metres.round_to(6) + 0.0 }
+
+fn link_line(step: Step) -> LinkLine {
+  link = LinkLine { frame: step.link.frame, parent: step.link.parent }
+  match step.source {
+    :calibration(id) => LinkLine { ..link, calibration: id }
+    :samples(before, after) => LinkLine { ..link, samples: (before, after) }
+  }
+}
+
+fn rejected(sighting: Sighting, broken: BrokenLink) -> Line {
+  name = if broken.parent is some(parent) { "{broken.frame} -> {parent}" } else { broken.frame }
+  Line {
+    ..about(sighting, :rejected),
+    link: LinkLine { frame: broken.frame, parent: broken.parent },
+    reason: reason(broken.fault),
+    explanation: "{name}: {explain(broken.fault)}",
+  }
+}
+
+fn bad_record(code: Str, explanation: Str) -> Line {
+  Line { status: :rejected, reason: code, explanation }
+}
+
+table reason(fault: Fault) -> Str {
+  :gap(_, _)                      => "gap"
+  :reset(_, _)                    => "reset"
+  :half_turn(_, _)                => "half_turn"
+  :conflicting_samples(_)         => "conflicting_samples"
+  :motion_unavailable(_)          => "motion_unavailable"
+  :no_calibration                 => "no_calibration"
+  :expired_calibration(_, _)      => "expired_calibration"
+  :conflicting_calibrations(_, _) => "conflicting_calibrations"
+  :calibration_unavailable(_)     => "calibration_unavailable"
+  :circular                       => "circular"
+  :overflow                       => "overflow"
+}
+
+fn explain(fault: Fault) -> Text {
+  match fault {
+    :gap(some(before), some(after)) =>
+      "the samples at {before} and {after} are {after - before} apart, which is too long a gap"
+    :gap(some(before), none) => "no sample follows the one at {before} soon enough"
+    :gap(none, some(after)) => "no sample comes shortly enough before the one at {after}"
+    :gap(none, none) => "there's no sample near that time"
+    :reset(before, after) => "its position was reset between {before} and {after}"
+    :half_turn(before, after) =>
+      "it made exactly half a turn between {before} and {after}, and could have gone either way"
+    :conflicting_samples(at) => "the log has different samples for {at}"
+    :motion_unavailable(why) => "its motion couldn't be fetched: {why}"
+    :no_calibration => "it isn't a moving frame, and had no calibration at that time"
+    :expired_calibration(id, at) => "calibration {id} expired at {at}"
+    :conflicting_calibrations(id, rival_id) =>
+      "calibrations {id} and {rival_id} differ, but take effect at the same time"
+    :calibration_unavailable(why) => "its calibrations couldn't be fetched: {why}"
+    :circular => "it leads back into its own chain, which never reaches the map"
+    :overflow => "it gives a position that's too large to work with"
+  }
+}

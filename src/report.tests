@@ -1,0 +1,42 @@
+import ./chain { Link }
+import ./pose { Point, Pose }
+
+fn cup() -> Sighting {
+  Sighting { at: Moment.from_ms(50), frame: "base", point: Point { x: 2.0, y: 0.0 }, label: "cup" }
+}
+
+test "a placed sighting has its map position, and what that came from" {
+  step = Step {
+    link: Link { frame: "base", parent: "map", mount: none },
+    pose: Pose { x: 0.0, y: 0.0, heading: 0 },
+    source: :samples(Moment.from_ms(0), Moment.from_ms(100)),
+  }
+
+  placement = Placement { point: Point { x: 1.23456789, y: -1e-16 }, steps: [step] }
+  expect line(Verdict { key: :id("a"), outcome: :placed(cup(), placement) })
+    == `{"id":"a","status":"placed","label":"cup","at":"1970-01-01T00:00:00.050Z","frame":"base",`
+      + `"x":1.234568,"y":0,"chain":[{"frame":"base","parent":"map",`
+      + `"samples":["1970-01-01T00:00:00.000Z","1970-01-01T00:00:00.100Z"]}]}`
+}
+
+test "a rejected sighting names its link, and has no position" {
+  broken = BrokenLink { frame: "base", parent: "map", fault: :gap(none, none) }
+  expect line(Verdict { key: :id("a"), outcome: :rejected(cup(), broken) })
+    == `{"id":"a","status":"rejected","label":"cup","at":"1970-01-01T00:00:00.050Z",`
+      + `"frame":"base","link":{"frame":"base","parent":"map"},"reason":"gap",`
+      + `"explanation":"base -> map: there's no sample near that time"}`
+}
+
+test "a record without an id is quoted" {
+  expect line(Verdict { key: :record("[1,\n2]"), outcome: :unreadable("no id") })
+    == `{"record":"[1,\n2]","status":"rejected","reason":"unreadable_sighting",`
+      + `"explanation":"the log's record can't be read: no id"}`
+}
+
+test "any rejection is one line that names its link" (id: Text, broken: BrokenLink) {
+  text = line(Verdict { key: :id(id), outcome: :rejected(cup(), broken) })
+  expect not text.has('\n')
+  expect json.parse(text).at("link").at("frame").text() == broken.frame
+}
+
+expect to_micrometre(F64.max_value()) == F64.max_value()
