@@ -1,0 +1,39 @@
+fn numbers(edit http: web.FakeHttp) -> List<Int> {
+  api = client("https://lab.example")
+  with Http = edit http { get_list<Int>(api, "/numbers?run=r") }
+}
+
+test "a list is read to its last page, past an empty one and a failed try" {
+  var http = web.FakeHttp {
+    replies: [
+      web.reply(200, `{"items":[1,2],"next":"a&b"}`),
+      web.reply(each(500, 503)),
+      web.reply(200, `{"items":[],"next":"c"}`),
+      web.reply(200, `{"items":[3],"next":null}`),
+    ],
+  }
+
+  expect numbers(edit http) == [1, 2, 3]
+  expect http.sent[1].url == "https://lab.example/numbers?run=r&cursor=a%26b"
+}
+
+test "a list with a bad page isn't returned in part" {
+  bad = each(web.reply(404), web.reply(200, "\{}"), web.reply(200, `{"items":[2],"next":"a"}`))
+  var http = web.FakeHttp { replies: [web.reply(200, `{"items":[1],"next":"a"}`), bad] }
+  expect numbers(edit http) fails Failure { is_outage: false, .. }
+}
+
+fn doubled_up_to_20(number: Int, is_outage: Bool) -> Int {
+  if 20 < number <= 40 { fail Failure { why: "no", is_outage } }
+  number * 2
+}
+
+test "questions that fail by themselves don't stop the rest" {
+  answers = ask_each(List.filled_by(50, i => i), number => doubled_up_to_20(number, false))
+  expect answers[20] == :got(40) and answers[21] is :failed(_) and answers[49] == :got(98)
+}
+
+test "after a batch of outages, the rest fail unasked" {
+  answers = ask_each(List.filled_by(50, i => i), number => doubled_up_to_20(number, true))
+  expect answers[20] == :got(40) and answers[21..].all(each => each is :failed(_))
+}
