@@ -1,0 +1,32 @@
+# What the two servers have to answer
+
+Every call is a GET that's answered with status 200 and JSON. Other fields are ignored. Times are
+RFC 3339, and are cut to the microsecond.
+
+A *pose* is `x`, `y` and `degrees`: where a frame's origin is in its parent frame, in metres, and
+how far its x axis is turned counterclockwise from the parent's. The floor map is the frame `map`.
+
+A *list* is `{"items": […], "next": "…"}`, in any order. Unless `next` is missing or null, the call
+is made again with `&cursor=` and that text. A page can have up to 16 MiB.
+
+## The log server
+`/rig?run=RUN` gives the run's robot, and the parent of each frame that moves.
+
+    {"robot": "rover", "moving": {"camera": "mast", "base": "map"}}
+
+`/sightings?run=RUN` lists the sightings. `x` and `y` are in `frame`, and `label` is optional.
+
+    {"id": "s1", "at": "2027-01-05T10:00:00.050Z", "frame": "camera", "x": 2, "y": 0, "label": "cup"}
+
+`/motion?run=RUN&frame=FRAME&from=TIME&to=TIME` lists all of a moving frame's samples between those
+times, with both ends included. `epoch` is a whole number that takes a new value at every reset of
+that frame's position.
+
+    {"at": "2027-01-05T10:00:00Z", "x": 10, "y": 4, "degrees": 90, "epoch": 0}
+
+## The calibration server
+`/mounts?robot=ROBOT&frame=FRAME` lists every measurement of a fixed frame, and is an empty list for
+a frame that has none. One applies from `valid_from` until just before a later one's `valid_from`,
+or its own optional `valid_until` if that's sooner.
+
+    {"id": "m1", "parent": "base", "valid_from": "2027-01-01T00:00:00Z", "x": 0.5, "y": 0, "degrees": 0}

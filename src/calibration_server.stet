@@ -1,0 +1,30 @@
+// The server that has the dated measurements of how parts are mounted. API.md describes it.
+import json { Json }
+import web
+import ./mounts { Mount }
+import ./service
+import ./wire { Finite, Name }
+
+pub data CalibrationServer { api: web.Client }
+
+data MountRecord is Json {
+  id: Name,
+  parent: Name,
+  valid_from: Moment,
+  valid_until: Moment?,
+  x: Finite,
+  y: Finite,
+  degrees: Finite,
+}
+
+// One bad measurement fails the call. Skipping it could leave an outdated one in force.
+pub fn CalibrationServer.history(self, robot: Str, frame: Str) -> List<Mount> {
+  records = service.get_list<MountRecord>(@api, "/mounts?robot={robot}&frame={frame}")
+  records.map(record => Mount {
+    id: record.id,
+    parent: record.parent,
+    pose: wire.to_pose(record.x, record.y, record.degrees),
+    valid_from: record.valid_from,
+    valid_until: record.valid_until,
+  })
+}

@@ -1,0 +1,49 @@
+// The server that has each run's sightings and sampled motion. API.md describes it.
+import json { Json, RawJson }
+import web
+import ./motion { Sample, Track }
+import ./pose { Point }
+import ./service
+import ./sightings { Entry, Key, Roll, Sighting }
+import ./wire { Finite, Name }
+
+// One run's log.
+pub data LogServer { api: web.Client, run: Text }
+
+// `moving` has the parent of each frame that moves.
+pub data Setup is Json { robot: Name, moving: Map<Text, Name> }
+
+data IdRecord is Json { id: Name }
+data SightingRecord is Json { at: Moment, frame: Name, x: Finite, y: Finite, label: Text? }
+data SampleRecord is Json { at: Moment, x: Finite, y: Finite, degrees: Finite, epoch: Int }
+
+pub fn LogServer.setup(self) -> Setup { service.get<Setup>(@api, "/rig?run={@run}") }
+
+// Each record is read by itself, so that a bad one costs only its own sighting.
+pub fn LogServer.sightings(self) -> Roll {
+  var roll = Roll()
+  for record in service.get_list<RawJson>(@api, "/sightings?run={@run}") {
+    (key, entry) = read_sighting(record)
+    roll.add(key, entry)
+  }
+
+  roll
+}
+
+fn read_sighting(record: RawJson) -> (Key, Entry) {
+  named = record.decode<IdRecord>() catch e { return (:record(record.text()), :unreadable("{e}")) }
+  seen = record.decode<SightingRecord>() catch e { return (:id(named.id), :unreadable("{e}")) }
+  point = Point { x: seen.x, y: seen.y }
+  (:id(named.id), :seen(Sighting { at: seen.at, frame: seen.frame, point, label: seen.label }))
+}
+
+// One bad sample fails the call. Skipping it would have its neighbours taken for the nearest.
+pub fn LogServer.motion(self, frame: Str, start: Moment, end: Moment) -> Track {
+  records =
+    service.get_list<SampleRecord>(@api, "/motion?run={@run}&frame={frame}&from={start}&to={end}")
+  Track(records.map(record => Sample {
+    at: record.at,
+    pose: wire.to_pose(record.x, record.y, record.degrees),
+    epoch: record.epoch,
+  }))
+}

@@ -1,0 +1,48 @@
+fn server() -> LogServer {
+  LogServer { api: service.client("https://log.example"), run: "a/b" }
+}
+
+fn listing(items: [Str]) -> web.FakeHttp {
+  web.FakeHttp { replies: [web.reply(200, `{"items":[` + items.join(",") + "]}")] }
+}
+
+test "a bad sighting is kept beside the good ones" {
+  var http = listing([
+    `{"id":"a","at":"1970-01-01T01:00:01.000002999+01:00","frame":"camera","x":1,"y":2}`,
+    `{"id":"b","at":"1970-01-01T00:00:01Z","frame":"camera","x":"NaN","y":2}`,
+    `{"id":"c","at":"yesterday","frame":"camera","x":1,"y":2}`,
+    `{"id":7}`,
+    "null",
+  ])
+  with Http = edit http {
+    roll = server().sightings()
+    expect roll.entries.keys()
+      == [:id("a"), :id("b"), :id("c"), :record(`{"id":7}`), :record("null")]
+    expect roll.readable().map(sighting => sighting.at.micros()) == [1_000_002]
+  }
+}
+
+test "motion is asked for to the microsecond" {
+  var http = listing([`{"at":"1970-01-01T00:00:01Z","x":1,"y":2,"degrees":-90,"epoch":3}`])
+  with Http = edit http {
+    track = server().motion("r1/base", Moment.epoch() + 1us, Moment.epoch() + 2s)
+    expect track.samples is [Sample { epoch: 3, pose, .. }] and pose.heading == 270_000_000
+  }
+
+  expect http.sent[0].url
+    == "https://log.example/motion?run=a%2Fb&frame=r1%2Fbase"
+      + "&from=1970-01-01T00%3A00%3A00.000001Z&to=1970-01-01T00%3A00%3A02.000Z"
+}
+
+test "a sample without an epoch, or without a finite angle, fails the call" {
+  var http = listing([
+    each(
+      `{"at":"1970-01-01T00:00:01Z","x":1,"y":2,"degrees":0}`,
+      `{"at":"1970-01-01T00:00:01Z","x":1,"y":2,"degrees":1e999,"epoch":0}`,
+      `{"at":"1970-01-01T00:00:01Z","x":1,"y":2,"degrees":"NaN","epoch":0}`,
+    ),
+  ])
+  with Http = edit http {
+    expect server().motion("base", Moment.epoch(), Moment.epoch()) fails service.Failure { .. }
+  }
+}
