@@ -16,6 +16,11 @@ pub type Fault =
   // The position is too large for a floating-point number.
   | overflow
 
+// The link may be fine, but a server didn't say.
+pub fn Fault.is_server_failure(self) -> Bool {
+  self is :motion_unavailable(_) | :calibration_unavailable(_)
+}
+
 // A link is named by its frame, which has one parent at a time. That's unknown without a
 // calibration.
 pub data BrokenLink { frame: Text, parent: Text?, fault: Fault }

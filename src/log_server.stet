@@ -11,7 +11,7 @@ import ./wire { Finite, Name }
 pub data LogServer { api: web.Client, run: Text }
 
 // `moving` has the parent of each frame that moves.
-pub data Setup is Json { robot: Name, moving: Map<Text, Name> }
+pub data Setup is Json { robot: Name, moving: Map<Text, Text> }
 
 data IdRecord is Json { id: Name }
 data SightingRecord is Json { at: Moment, frame: Name, x: Finite, y: Finite, label: Text? }
