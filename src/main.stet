@@ -30,6 +30,7 @@ table Exit      | code: u8 {
   bad_setting   | 2
   worth_rerun   | 3
   no_report     | 4
+  output_lost   | 5
 }
 
 fn connect(run: Str) -> (LogServer, CalibrationServer) {
@@ -52,6 +53,7 @@ fn survey(log: LogServer, calibrations: CalibrationServer, max_gap: Duration) ->
   placing.place_all(roll, rig, recording)
 }
 
+// Prints the counts to standard error, and returns the exit code.
 fn summarize(verdicts: [Verdict]) -> u8 {
   placed = verdicts.count(verdict => verdict.outcome is :placed(_, _))
   unfetched = verdicts.count(verdict => {
@@ -85,7 +87,7 @@ fn main() -> u8 {
   io.with_stdout(add => {
     for verdict in verdicts { add("{report.line(verdict)}\n") }
   }) catch e {
-    return io.report(Exit.no_report.code, "sightmap: the report was cut short: {e}")
+    return io.report(Exit.output_lost.code, "sightmap: the report was cut short: {e}")
   }
 
   summarize(verdicts)

@@ -1,6 +1,9 @@
 // These tests run the real main against fakes of the two servers.
 import json
-import server/scenarios { CommandResult, Peers, peer_address, run_command }
+import server/scenarios {
+  Behavior, CommandResult, Peers, checkpoint, peer_address, run_command, set_peer,
+  set_peer_behavior,
+}
 import ./fake_lab { Lab, Measured, Records, Sampled, Seen }
 
 with scenarios
@@ -102,5 +105,88 @@ test "a wrong command line or setting exits with 2" {
   in_lab(drive([]), () => {
     result = run_command(each("", "''", "r1 --max-gap 0s", "LOG_URL= r1", "CALIBRATION_URL=x r1"))
     expect result.exit_code == 2 and result.stdout == ""
+  })
+}
+
+// ## When the servers fail
+
+test "without the whole list of sightings there's no report" {
+  in_lab(drive([ahead("a", 100)]), () => {
+    set_peer_behavior(
+      "log",
+      each(
+        Behavior { path: "/rig", response: :status(404) },
+        Behavior { path: "/sightings", response: :stall },
+        Behavior { path: "/sightings", body: "<html>" },
+      ),
+    )
+    result = run_command("r1")
+    expect result.exit_code == 4 and result.stdout == ""
+    expect result.stderr.contains("can't read run r1 from the log server")
+  })
+}
+
+test "a failing calibration server costs only the sightings on fixed frames" {
+  in_lab(drive([ahead("a", 100), ahead("b", 100, "base")]), () => {
+    set_peer("calibration", each(:down, :stall, :status(404), :status(500)))
+    result = run_command("r1")
+    expect gist(result) == ["a calibration_unavailable mast", "b 10 2.1"]
+    expect result.exit_code == 3
+    expect result.stderr.ends_with("1 placed, 1 rejected, 1 of them because a server failed\n")
+  })
+}
+
+test "motion that can't be fetched isn't called a gap" {
+  in_lab(drive([ahead("a", 100), ahead("b", 100, "map")]), () => {
+    set_peer_behavior(
+      "log",
+      each(
+        Behavior { path: "/motion", response: :status(404) },
+        Behavior { path: "/motion", response: :drop },
+        Behavior { path: "/motion", body: `{"items":[{"at":"1970-01-01T00:00:00Z"}]}` },
+      ),
+    )
+    result = run_command("r1")
+    expect gist(result) == ["a motion_unavailable camera", "b 2 0"] and result.exit_code == 3
+  })
+}
+
+test "a log server that hangs isn't waited on for every window" {
+  in_lab(drive(List.filled_by(100, i => ahead("s{i}", i * 10_000, "base"))), () => {
+    set_peer_behavior("log", Behavior { path: "/motion", response: :stall })
+    since = checkpoint()
+    expect gist(run_command("r1")) == List.filled_by(100, i => "s{i} motion_unavailable base")
+    expect since.outgoing_calls("GET /motion").size == 8 * 4
+  })
+}
+
+test "whatever fails, each sighting has its true line or one that blames a server" {
+  in_lab(drive([ahead("a", 100), ahead("b", 2100), ahead("c", 3900), ahead("d", 1100)]), () => {
+    truth: List<Text> = ["a 10 2.6", "b reset base", "c 10 6.65", "d 10 3.85"]
+    flakiness = each(0, 50)
+    set_peer("log", :flaky(flakiness), optional: true)
+    set_peer("calibration", :flaky(flakiness), optional: true)
+    result = simulate(() => run_command("r1"))
+
+    // The simulation ended it with SIGKILL or SIGTERM. It keeps no state that could be checked.
+    if result.exit_code is 137 | 143 { return }
+
+    if result.exit_code == 4 {
+      expect result.stdout == ""
+      return
+    }
+
+    if result.exit_code == 5 {
+      expect result.stderr.contains(`the report was cut short: "standard output"`)
+      return
+    }
+
+    lines = gist(result)
+    expect lines.size == truth.size
+    for i, line in lines {
+      expect line == truth[i] or (line.contains("_unavailable ") and line[0] == truth[i][0])
+    }
+
+    expect result.exit_code == if lines == truth { 1 } else { 3 }
   })
 }
