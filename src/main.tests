@@ -5,6 +5,7 @@ import server/scenarios {
   set_peer_behavior,
 }
 import ./fake_lab { Lab, Measured, Records, Sampled, Seen }
+import ./model
 
 with scenarios
 with Peers = Lab.new()
@@ -105,6 +106,23 @@ test "a wrong command line or setting exits with 2" {
   in_lab(drive([]), () => {
     result = run_command(each("", "''", "r1 --max-gap 0s", "LOG_URL= r1", "CALIBRATION_URL=x r1"))
     expect result.exit_code == 2 and result.stdout == ""
+  })
+}
+
+test "the report agrees with a plain model" (seed: u64, is_strict: Bool) {
+  records = model.random_records(seed)
+  max_gap = if is_strict { 300ms } else { 500ms }
+  in_lab(records, () => {
+    lines = run_command("r1 --max-gap {max_gap}").stdout.lines().map(text => json.parse(text))
+    expect lines.size == records.sightings.size
+    for i, seen in records.sightings {
+      line = lines[i].root()
+      expect line.at("id").text() == seen.id
+      match model.expected(records, seen, max_gap) {
+        :broken(frame) => expect line.at("link").at("frame").text() == frame
+        :position(x, y) => expect (line.at("x").float() - x).hypot(line.at("y").float() - y) < 2e-6
+      }
+    }
   })
 }
 
