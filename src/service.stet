@@ -64,7 +64,8 @@ pub fn ask_each<Q, T: Owned>(
   claim result.size == questions.size
 
   var answers = List<Answer<T>>()
-  for batch in questions.chunks(calls_at_once) {
+  while answers.size < questions.size {
+    batch = questions[answers.size..].first_items(calls_at_once)
     if outage(answers.last_items(calls_at_once)) is some(failure) {
       answers.append(batch.map(_ => Answer<T>.failed(failure)))
     } else {
