@@ -36,13 +36,19 @@ pub fn instants_needed(sightings: [Sighting], rig: Rig) -> Map<Text, List<Moment
 pub fn place_all(roll: Roll, rig: Rig, recording: Recording) -> List<Verdict> {
   // Every sighting appears once.
   claim result.map(verdict => verdict.key) == roll.entries.keys()
+  claim every verdict in result {
+    if verdict.outcome is :placed(sighting, placement) {
+      identical(roll.entries[verdict.key], :seen(sighting))
+        and is_sound(placement, sighting, rig, recording)
+    }
+  }
 
   roll.entries.map((key, entry) => Verdict { key, outcome: judge(entry, rig, recording) })
 }
 
 fn judge(entry: Entry, rig: Rig, recording: Recording) -> Outcome {
   claim if result is :placed(sighting, placement) {
-    identical(entry, :seen(sighting)) and is_sound(placement, sighting, rig)
+    identical(entry, :seen(sighting)) and is_sound(placement, sighting, rig, recording)
   }
 
   match entry {
@@ -58,23 +64,32 @@ fn judge(entry: Entry, rig: Rig, recording: Recording) -> Outcome {
   }
 }
 
-// The steps lead from the sighting's frame to the map, by the links and the calibrations of its own
-// instant.
-spec fn is_sound(placement: Placement, sighting: Sighting, rig: Rig) -> Bool {
+// The steps lead from the sighting's frame to the map, by the links, calibrations and motion of its
+// own instant, and the point went through all of them.
+spec fn is_sound(placement: Placement, sighting: Sighting, rig: Rig, recording: Recording) -> Bool {
   chain.leads(placement.steps.map(step => step.link), sighting.frame, chain.map_frame)
-    and every step in placement.steps { rig.had(step.link, sighting.at) and uses_its_mount(step) }
+    and identical(placement.point, carried(sighting.point, placement.steps))
+    and every step in placement.steps {
+      rig.had(step.link, sighting.at) and has_true_pose(step, sighting.at, recording)
+    }
 }
 
-spec fn uses_its_mount(step: Step) -> Bool {
+spec fn has_true_pose(step: Step, at: Moment, recording: Recording) -> Bool {
   if step.link.mount is some(mount) {
-    identical(step.pose, mount.pose) and step.source == :calibration(mount.id)
-  } else {
-    step.source is :samples(_, _)
+    return identical(step.pose, mount.pose) and step.source == :calibration(mount.id)
   }
+
+  reading = recording.read(step.link.frame, at) catch _ { return false }
+  identical(step.pose, reading.pose) and step.source == :samples(reading.before, reading.after)
+}
+
+spec fn carried(start: Point, steps: [Step]) -> Point {
+  last = steps.last() else return start
+  last.pose.to_parent(carried(start, steps[..steps.size - 1]))
 }
 
 fn place(sighting: Sighting, rig: Rig, recording: Recording) -> Placement {
-  claim if succeeds { is_sound(result, sighting, rig) }
+  claim if succeeds { is_sound(result, sighting, rig, recording) }
 
   links = rig.chain(sighting.frame, sighting.at)
   steps = links.map(link => resolve(link, sighting.at, recording))
@@ -82,7 +97,9 @@ fn place(sighting: Sighting, rig: Rig, recording: Recording) -> Placement {
 }
 
 fn resolve(link: Link, at: Moment, recording: Recording) -> Step {
-  claim if succeeds { identical(result.link, link) and uses_its_mount(result) }
+  claim if succeeds {
+    identical(result.link, link) and has_true_pose(result, at, recording)
+  }
 
   if link.mount is some(mount) {
     return Step { link, pose: mount.pose, source: :calibration(mount.id) }
@@ -96,8 +113,12 @@ fn resolve(link: Link, at: Moment, recording: Recording) -> Step {
 }
 
 fn carry(start: Point, steps: [Step]) -> Point {
+  claim if succeeds { identical(result, carried(start, steps)) }
+
   var point = start
-  for step in steps {
+  for i, step in steps {
+    invariant identical(point, carried(start, steps[..i]))
+
     point = step.pose.to_parent(point)
     if not point.is_finite() {
       fail BrokenLink { frame: step.link.frame, parent: step.link.parent, fault: :overflow }
