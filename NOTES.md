@@ -3,7 +3,7 @@
 ## Open questions
 SPEC.md is a brief, so these were decided here. The owner may want them otherwise.
 
-1. **What do the servers' APIs look like?** None is given, so this project defines them, in metres
+1. **What do the servers' APIs look like?** None is given, so API.md defines them, in metres
    and degrees, with no sign-in.
 2. **How long is a long gap?** More than 500 ms between two samples, unless `--max-gap` says otherwise.
 3. **How does the log mark a reset?** Each sample has an `epoch`, which changes at every reset.
@@ -20,3 +20,19 @@ SPEC.md is a brief, so these were decided here. The owner may want them otherwis
 5. A placed sighting went through an unbroken chain from its own frame to the map, and a rejected
    one names the link that broke.
 6. A server's failure never moves a sighting, and is never passed off as missing data.
+
+## Other rules
+- A sample at the sighting's very instant is used alone, even beside a gap or a reset.
+- The log decides which frames move. A moving frame's calibrations aren't asked for, so a fixed
+  offset needs a frame of its own.
+- If several links are broken, one is named: the first from the sighting's frame upward that breaks
+  the chain itself (a calibration or a circle), or else the first whose motion can't be used.
+- A record that's repeated exactly counts once, whether it's a sighting, a sample or a calibration.
+- A sighting whose id is missing, empty or not text is rejected, with its whole `record` in place
+  of `id`.
+- One unreadable calibration makes its frame's whole history unavailable. One unreadable sample
+  does that to its request, which serves sightings up to 60 times `--max-gap` apart.
+- A call is tried up to four times, for 10 s each, and up to eight run at once. When a batch of eight
+  all find the server down or busy, the rest of that frame's motion, or of that round of
+  calibrations, is reported as unavailable without being asked for.
+- Angles are rounded to a millionth of a degree, and map positions to a micrometre.
