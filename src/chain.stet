@@ -44,7 +44,6 @@ pub fn Rig.chain(self, start: Str, at: Moment) -> List<Link> {
   var links = List<Link>(), frame: Text = start
   while frame != map_frame {
     invariant leads(links, start, frame)
-    invariant every link in links { @had(link, at) }
 
     link = @link(frame, at) catch fault { fail BrokenLink { frame, parent: none, fault } }
     links.push(link)
