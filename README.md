@@ -57,7 +57,8 @@ These are about the records as they were read from the servers.
 - A placed sighting went through every link of an unbroken chain from its own frame to the map.
 
 ## What's only tested
-- Fetching the right records, reading them and printing the report, also while the servers fail.
+- Fetching and reading the right records, looking up a link's samples among them, and printing the
+  report, also while the servers fail.
 - The floating-point arithmetic of shifts and turns, and converting degrees. Whole runs are
   compared with a plain model, and with a made-up robot whose true answer is known.
 - That a sighting with a good chain is placed, and that a rejection names the right link and reason.

@@ -107,5 +107,12 @@ fn interpolate(start: Sample, end: Sample, at: Moment, max_gap: Duration) -> Pos
 fn pose_between(start: Sample, end: Sample, at: Moment) -> Pose? {
   require start.at < at < end.at
 
+  // It has turned by the same share as the time has passed.
+  claim if result is some(found) {
+    angle.distance(start.pose.heading, found.heading)
+      == angle.distance(start.pose.heading, end.pose.heading) * (at.micros() - start.at.micros())
+        / (end.at.micros() - start.at.micros())
+  }
+
   pose.between(start.pose, end.pose, (at - start.at).micros(), (end.at - start.at).micros())
 }
