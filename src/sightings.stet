@@ -16,11 +16,29 @@ pub type Entry =
 // The entries are in the order in which the log first gave them.
 pub type Roll { pub readonly entries: Map<Key, Entry> }
 
-pub fn Roll.new() -> Roll { Roll { entries: Map() } }
+pub fn Roll.new() -> Roll {
+  claim result.entries.is_empty()
+
+  Roll { entries: Map() }
+}
 
 pub fn Roll.add(edit self, take key: Key, take entry: Entry) {
   claim every other: Key {
     @entries.has(other) == ((old @entries).has(other) or other == old key)
+  }
+
+  // A new key goes last, and the others keep their places and their entries.
+  claim @entries.keys()
+    == (old @entries).keys() + if (old @entries).has(old key) { [] } else { [old key] }
+  claim every other, earlier in old @entries {
+    other == old key or identical(@entries[other], earlier)
+  }
+
+  // A later record never takes an earlier one's place.
+  claim match (old @entries).get(old key) {
+    none => identical(@entries[old key], old entry)
+    some(earlier) if earlier == old entry => identical(@entries[old key], earlier)
+    some(_) => @entries[old key] is :disputed
   }
 
   if edit @entries.get(key) is some(earlier) {
@@ -31,5 +49,11 @@ pub fn Roll.add(edit self, take key: Key, take entry: Entry) {
 }
 
 pub fn Roll.readable(self) -> List<Sighting> {
+  claim every _, entry in @entries {
+    if entry is :seen(sighting) {
+      any listed in result { identical(listed, sighting) }
+    }
+  }
+
   @entries.filter_map((_, entry) => if entry is :seen(sighting) { sighting } else { none })
 }

@@ -18,3 +18,16 @@ test "an id with different records stays disputed" {
   expect roll.entries.values() == [:disputed]
   expect roll.readable().is_empty()
 }
+
+type Few = Int where 0 <= it < 3
+
+test "each id has its own record, unless it was given two" (records: List<(Few, Few)>) {
+  var roll = Roll()
+  for (id, x) in records { roll.add(:id("{id}"), seen(F64(x))) }
+
+  expect roll.entries.size == Set.of(records.map(record => record.0)).size
+  for (id, x) in records {
+    has_rival = records.any(other => other.0 == id and other.1 != x)
+    expect roll.entries[:id("{id}")] == if has_rival { :disputed } else { seen(F64(x)) }
+  }
+}
