@@ -31,10 +31,18 @@ pub fn LogServer.sightings(self) -> Roll {
 }
 
 fn read_sighting(record: RawJson) -> (Key, Entry) {
-  named = record.decode<IdRecord>() catch e { return (:record(record.text()), :unreadable("{e}")) }
-  seen = record.decode<SightingRecord>() catch e { return (:id(named.id), :unreadable("{e}")) }
+  id = read_id(record) catch e { return (:record(record.text()), :unreadable("{e}")) }
+  seen = record.decode<SightingRecord>() catch e { return (:id(id), :unreadable("{e}")) }
   point = Point { x: seen.x, y: seen.y }
-  (:id(named.id), :seen(Sighting { at: seen.at, frame: seen.frame, point, label: seen.label }))
+  (:id(id), :seen(Sighting { at: seen.at, frame: seen.frame, point, label: seen.label }))
+}
+
+// The lenient reader turns half a surrogate pair into U+FFFD, which would make two ids into one.
+fn read_id(record: RawJson) -> Name {
+  named = record.decode<IdRecord>()
+  if not named.id.contains("\u{fffd}") { return named.id }
+
+  json.decode_strict<IdRecord>(record.text(), ignores_unknown_names: true).id
 }
 
 // One bad sample fails the call. Skipping it would have its neighbours taken for the nearest.

@@ -46,3 +46,24 @@ test "a sample without an epoch, or without a finite angle, fails the call" {
     expect server().motion("base", Moment.epoch(), Moment.epoch()) fails service.Failure { .. }
   }
 }
+
+test "ids that differ only in half a surrogate pair aren't taken for one sighting" {
+  records = [`"\ud800"`, `"\ud801"`, `"\ufffd"`].map(id => {
+    `{"id":` + id + `,"at":"1970-01-01T00:00:01Z","frame":"map","x":1,"y":2}`
+  })
+
+  var http = listing([records[0], records[1], records[2]])
+  with Http = edit http {
+    expect server().sightings().entries.keys()
+      == [:record(records[0]), :record(records[1]), :id("\u{fffd}")]
+  }
+}
+
+test "a label that was cut inside an emoji doesn't cost its sighting" {
+  var http = listing([
+    `{"id":"a","at":"1970-01-01T00:00:01Z","frame":"map","x":1,"y":2,"label":"cup \ud83d"}`,
+  ])
+  with Http = edit http {
+    expect server().sightings().readable()[0].label == "cup \u{fffd}"
+  }
+}
