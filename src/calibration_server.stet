@@ -19,6 +19,12 @@ data MountRecord is Json {
 
 // One bad measurement fails the call. Skipping it could leave an outdated one in force.
 pub fn CalibrationServer.history(self, robot: Str, frame: Str) -> List<Mount> {
+  claim if succeeds {
+    any service.get_list<MountRecord>(_, _) returned records {
+      result.size == records.size and every i, record in records { record.gives(result[i]) }
+    }
+  }
+
   records = service.get_list<MountRecord>(@api, "/mounts?robot={robot}&frame={frame}")
   records.map(record => Mount {
     id: record.id,
@@ -27,4 +33,12 @@ pub fn CalibrationServer.history(self, robot: Str, frame: Str) -> List<Mount> {
     valid_from: record.valid_from,
     valid_until: record.valid_until,
   })
+}
+
+spec fn MountRecord.gives(self, mount: Mount) -> Bool {
+  mount.id == @id
+    and mount.parent == @parent
+    and mount.valid_from == @valid_from
+    and mount.valid_until == @valid_until
+    and wire.is_pose(mount.pose, @x, @y, @degrees)
 }

@@ -19,10 +19,35 @@ data SampleRecord is Json { at: Moment, x: Finite, y: Finite, degrees: Finite, e
 
 pub fn LogServer.setup(self) -> Setup { service.get<Setup>(@api, "/rig?run={@run}") }
 
-// Each record is read by itself, so that a bad one costs only its own sighting.
 pub fn LogServer.sightings(self) -> Roll {
+  claim if succeeds {
+    any service.get_list<RawJson>(_, _) returned records { identical(result, roll_of(records)) }
+  }
+
+  roll_of(service.get_list<RawJson>(@api, "/sightings?run={@run}"))
+}
+
+// Each record is read by itself, so that a bad one costs only its own sighting.
+fn roll_of(records: [RawJson]) -> Roll {
+  // No record is left out, and no entry is made up.
+  claim every record in records { result.entries.has(read_sighting(record).0) }
+  claim every key, entry in result.entries {
+    any record in records {
+      read_sighting(record).0 == key
+        and (entry is :disputed or identical(read_sighting(record).1, entry))
+    }
+  }
+
   var roll = Roll()
-  for record in service.get_list<RawJson>(@api, "/sightings?run={@run}") {
+  for i, record in records {
+    invariant every done in records[..i] { roll.entries.has(read_sighting(done).0) }
+    invariant every key, entry in roll.entries {
+      any done in records[..i] {
+        read_sighting(done).0 == key
+          and (entry is :disputed or identical(read_sighting(done).1, entry))
+      }
+    }
+
     (key, entry) = read_sighting(record)
     roll.add(key, entry)
   }
@@ -47,6 +72,19 @@ fn read_id(record: RawJson) -> Name {
 
 // One bad sample fails the call. Skipping it would have its neighbours taken for the nearest.
 pub fn LogServer.motion(self, frame: Str, start: Moment, end: Moment) -> Track {
+  // The track has the server's samples, each with its own time and epoch, and no others.
+  claim if succeeds {
+    any service.get_list<SampleRecord>(_, _) returned records {
+      result.samples.size == records.size
+        and (every record in records {
+          any sample in result.samples { record.gives(sample) }
+        })
+        and every sample in result.samples {
+          any record in records { record.gives(sample) }
+        }
+    }
+  }
+
   records =
     service.get_list<SampleRecord>(@api, "/motion?run={@run}&frame={frame}&from={start}&to={end}")
   Track(records.map(record => Sample {
@@ -54,4 +92,8 @@ pub fn LogServer.motion(self, frame: Str, start: Moment, end: Moment) -> Track {
     pose: wire.to_pose(record.x, record.y, record.degrees),
     epoch: record.epoch,
   }))
+}
+
+spec fn SampleRecord.gives(self, sample: Sample) -> Bool {
+  sample.at == @at and sample.epoch == @epoch and wire.is_pose(sample.pose, @x, @y, @degrees)
 }

@@ -67,3 +67,22 @@ test "a label that was cut inside an emoji doesn't cost its sighting" {
     expect server().sightings().readable()[0].label == "cup \u{fffd}"
   }
 }
+
+test "an epoch is kept exactly, however large or negative" {
+  epoch = each(Int.min_value(), -1, 0, (1 << 53) + 1, Int.max_value())
+  var http = listing([`{"at":"1970-01-01T00:00:01Z","x":1,"y":2,"degrees":0,"epoch":` + "{epoch}}"])
+  with Http = edit http {
+    expect server().motion("base", Moment.epoch(), Moment.epoch()).samples[0].epoch == epoch
+  }
+}
+
+test "a sighting is read with its own frame, point and label" {
+  var http = listing([
+    `{"id":"a","at":"1969-12-31T23:59:59Z","frame":"Cam 2","x":-1.5,"y":2,"label":"cup","z":3}`,
+  ])
+  point = Point { x: -1.5, y: 2.0 }
+  with Http = edit http {
+    expect server().sightings().readable()
+      == [Sighting { at: Moment.from_seconds(-1), frame: "Cam 2", point, label: "cup" }]
+  }
+}
