@@ -27,6 +27,9 @@ SPEC.md is a brief, so these were decided here. The owner may want them otherwis
   offset needs a frame of its own.
 - If several links are broken, one is named: the first from the sighting's frame upward that breaks
   the chain itself (a calibration or a circle), or else the first whose motion can't be used.
+- If a link has several faults, its reason is the first that applies. For motion: `gap` if one side
+  has no sample within `--max-gap`, `conflicting_samples`, `reset`, `gap`, `half_turn`. For a
+  calibration, a conflict comes before an expiry.
 - A record that's repeated exactly counts once, whether it's a sighting, a sample or a calibration.
 - A sighting whose id is missing, empty or not text is rejected, with its whole `record` in place
   of `id`. An id with half a surrogate pair isn't text.

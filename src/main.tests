@@ -1,11 +1,11 @@
 // These tests run the real main against fakes of the two servers.
-import json
+import json { Json }
 import server/scenarios {
   Behavior, CommandResult, Peers, checkpoint, peer_address, run_command, set_peer,
   set_peer_behavior,
 }
 import ./fake_lab { Lab, Measured, Records, Sampled, Seen }
-import ./model
+import ./model { Expected, Used }
 
 with scenarios
 with Peers = Lab.new()
@@ -109,21 +109,54 @@ test "a wrong command line or setting exits with 2" {
   })
 }
 
-test "the report agrees with a plain model" (seed: u64, is_strict: Bool) {
-  records = model.random_records(seed)
-  max_gap = if is_strict { 300ms } else { 500ms }
-  in_lab(records, () => {
-    lines = run_command("r1 --max-gap {max_gap}").stdout.lines().map(text => json.parse(text))
-    expect lines.size == records.sightings.size
-    for i, seen in records.sightings {
-      line = lines[i].root()
-      expect line.at("id").text() == seen.id
-      match model.expected(records, seen, max_gap) {
-        :broken(frame) => expect line.at("link").at("frame").text() == frame
-        :position(x, y) => expect (line.at("x").float() - x).hypot(line.at("y").float() - y) < 2e-6
-      }
+data NamedLink is Json { frame: Text, parent: Text? }
+
+fn check_line(text: Str, seen: Seen, expected: Expected) {
+  line = json.parse(text)
+  if seen.id == "" {
+    expect line.at("record").text() == json.encode(seen)
+  } else {
+    expect line.at("id").text() == seen.id
+  }
+
+  expect line.at("status").text()
+    == if expected is :position(_, _, _) { "placed" } else { "rejected" }
+  match expected {
+    :position(x, y, chain) => {
+      expect (line.at("x").float() - x).hypot(line.at("y").float() - y) < 2e-6
+      expect line.at("chain").decode<List<Used>>() == chain
     }
+    :broken(broken) => {
+      expect line.at("link").decode<NamedLink>()
+        == NamedLink { frame: broken.frame, parent: broken.parent }
+      expect line.at("reason").text() == broken.reason
+    }
+    :bad_record(reason) => expect line.at("reason").text() == reason
+  }
+}
+
+fn check_against_model(seed: u64, max_gap: Duration) {
+  records = model.random_records(seed)
+  listed = model.listed(records)
+  expected = listed.map(seen => model.expected(records, seen, max_gap))
+  placed = expected.count(each => each is :position(_, _, _))
+  in_lab(records, () => {
+    result = run_command("r1 --max-gap {max_gap}")
+    lines = result.stdout.lines()
+    expect lines.size == listed.size
+    for i, seen in listed { check_line(lines[i], seen, expected[i]) }
+
+    expect result.stderr == "sightmap: {placed} placed, {listed.size - placed} rejected\n"
+    expect result.exit_code == if placed == listed.size { 0 } else { 1 }
   })
+}
+
+test "the report agrees with a plain model" (seed: u64, is_strict: Bool) {
+  check_against_model(seed, if is_strict { 300ms } else { 500ms })
+}
+
+test "the report agrees with the model on the runs that are known to have every reason" {
+  check_against_model(u64(each(0..20)), 500ms)
 }
 
 // ## When the servers fail

@@ -1,62 +1,109 @@
 // A slow, plain reading of the spec, which shares no code with the program. It looks at all of the
 // lab's records for each sighting, and does its angles by trigonometry.
+import json { Json }
 import random
 import ./fake_lab { Measured, Records, Sampled, Seen, of_frame }
 
-pub type Expected = position(x: F64, y: F64) | broken(frame: Text)
+pub type Expected =
+  | position(x: F64, y: F64, chain: List<Used>)
+  | broken(Broken)
+  | bad_record(reason: Text)
 
-data Shift { parent: Text, x: F64, y: F64, radians: F64 }
+// A link of a placed sighting's chain.
+pub data Used is Json {
+  frame: Text,
+  parent: Text,
+  calibration: Text? = none,
+  samples: (Moment, Moment)? = none,
+}
 
-// If several links are broken, this names the one that the program promises to: the first without a
-// calibration, or else the first without motion.
+pub data Broken { frame: Text, parent: Text?, reason: Text }
+
+data Shift { used: Used, x: F64, y: F64, radians: F64 }
+data Refusal { reason: Text }
+
+// The records that get a line: the first with each id, and the first of each kind without one.
+pub fn listed(records: Records) -> List<Seen> {
+  var firsts = List<Seen>()
+  for seen in records.sightings {
+    if not firsts.any(first => first == seen or (first.id == seen.id and seen.id != "")) {
+      firsts.push(seen)
+    }
+  }
+
+  firsts
+}
+
+// If several links are broken, this names the one that the program promises to: the first that
+// breaks the chain itself, or else the first without motion.
 pub fn expected(records: Records, seen: Seen, max_gap: Duration) -> Expected {
+  if seen.id == "" { return :bad_record("unreadable_sighting") }
+  if records.sightings.any(other => other.id == seen.id and other != seen) {
+    return :bad_record("conflicting_sightings")
+  }
+
+  if seen.frame == "" { return :bad_record("unreadable_sighting") }
+
   var frame = copy seen.frame, x = seen.x, y = seen.y
-  var first_without_motion: Text? = none
+  var chain = List<Used>(), first_without_motion: Broken? = none
   while frame != "map" {
     shift = if frame is "camera" | "base" {
-      parent = if frame == "camera" { "mast" } else { "map" }
-      moved(of_frame(records.samples, frame), parent, seen.at, max_gap) else {
-        if first_without_motion is none { first_without_motion = frame }
-        frame = parent
-        continue
+      used = Used { frame, parent: if frame == "camera" { "mast" } else { "map" } }
+      moved(of_frame(records.samples, frame), used, seen.at, max_gap) catch refusal {
+        if first_without_motion is none {
+          first_without_motion = Broken { frame, parent: used.parent, reason: refusal.reason }
+        }
+
+        Shift { used, x: 0.0, y: 0.0, radians: 0.0 }
       }
     } else {
-      mounted(of_frame(records.mounts, frame), seen.at) else return :broken(frame)
+      mounted(of_frame(records.mounts, frame), frame, seen.at) catch refusal {
+        return :broken(Broken { frame, parent: none, reason: refusal.reason })
+      }
+    }
+
+    chain.push(shift.used)
+    if chain.any(used => used.frame == shift.used.parent) {
+      return :broken(Broken { frame, parent: shift.used.parent, reason: "circular" })
     }
 
     (range, bearing) = (x.hypot(y), y.atan2(x) + shift.radians)
     x = shift.x + range * bearing.cos()
     y = shift.y + range * bearing.sin()
-    frame = shift.parent
+    frame = shift.used.parent
   }
 
-  if first_without_motion is some(name) { :broken(name) } else { :position(x, y) }
+  if first_without_motion is some(broken) { :broken(broken) } else { :position(x, y, chain) }
 }
 
-fn mounted(history: [Measured], at: Moment) -> Shift? {
-  in_force = history.filter(mount => {
-    mount.valid_from <= at < (mount.valid_until else at + 1s)
-      and not history.any(other => other != mount and mount.valid_from <= other.valid_from <= at)
-  })
+fn refuse(reason: Str) -> never { fail Refusal { reason } }
 
-  mount = try in_force.first()
-  Shift { parent: mount.parent, x: mount.x, y: mount.y, radians: mount.degrees.to_radians() }
+fn mounted(history: [Measured], frame: Str, at: Moment) -> Shift {
+  begun = history.filter(mount => mount.valid_from <= at)
+  newest = begun.filter(mount => begun.all(other => other.valid_from <= mount.valid_from))
+  mount = newest.first() else refuse("no_calibration")
+  if newest.any(other => other != mount) { refuse("conflicting_calibrations") }
+  if at >= (mount.valid_until else at + 1s) { refuse("expired_calibration") }
+
+  used = Used { frame, parent: mount.parent, calibration: mount.id }
+  Shift { used, x: mount.x, y: mount.y, radians: mount.degrees.to_radians() }
 }
 
-fn moved(samples: [Sampled], parent: Str, at: Moment, max_gap: Duration) -> Shift? {
-  (earlier, later) = (samples.filter(each => each.at <= at), samples.filter(each => each.at >= at))
-  start = try earlier.max_by(each => each.at)
-  end = try later.min_by(each => each.at)
+fn moved(samples: [Sampled], link: Used, at: Moment, max_gap: Duration) -> Shift {
+  earlier = samples.filter(each => at - max_gap <= each.at <= at)
+  later = samples.filter(each => at <= each.at <= at + max_gap)
+  start = earlier.max_by(each => each.at) else refuse("gap")
+  end = later.min_by(each => each.at) else refuse("gap")
   if samples.any(
     each => (each.at == start.at and each != start) or (each.at == end.at and each != end)
   ) {
-    return none
+    refuse("conflicting_samples")
   }
 
   swing = (end.degrees - start.degrees).to_radians()
-  if end.at - start.at > max_gap or start.epoch != end.epoch or swing.cos() < -0.999999 {
-    return none
-  }
+  if start.epoch != end.epoch { refuse("reset") }
+  if end.at - start.at > max_gap { refuse("gap") }
+  if swing.cos() < -0.999999 { refuse("half_turn") }
 
   share = if start == end {
     0.0
@@ -65,7 +112,7 @@ fn moved(samples: [Sampled], parent: Str, at: Moment, max_gap: Duration) -> Shif
   }
 
   Shift {
-    parent,
+    used: Used { ..link, samples: (start.at, end.at) },
     x: start.x * (1.0 - share) + end.x * share,
     y: start.y * (1.0 - share) + end.y * share,
     radians: start.degrees.to_radians() + swing.sin().atan2(swing.cos()) * share,
@@ -76,21 +123,28 @@ fn moved(samples: [Sampled], parent: Str, at: Moment, max_gap: Duration) -> Shif
 pub fn random_records(seed: u64) -> Records {
   var rng = random.new(seed), records = Records {}
   for frame in ["camera", "base"] {
-    var step = 0, epoch = 0
+    var step = 0, epoch = rng.below(5) - 2
     while step < 100 {
-      if rng.below(12) == 0 { epoch += 1 }
+      if rng.below(12) == 0 { epoch = (epoch + 3 + rng.below(4)) % 5 - 2 }
       (x, y, degrees) = random_pose(edit rng)
       records.samples.push((frame, Sampled { at: tick(step), x, y, degrees, epoch }))
       step += [0, 1, 2, 2, 3, 3, 4, 4, 5, 6, 12][rng.below(11)]
     }
   }
 
-  for frame, parents in Map.of_pairs([("mast", ["base", "map"]), ("lidar", ["mast", "camera"])]) {
+  // Nothing is sighted from the plate, so it's only found as a parent. Some choices make a circle.
+  choices = Map.of_pairs([
+    ("mast", ["base", "base", "map", "plate"]),
+    ("lidar", ["mast", "camera", "camera", "plate"]),
+    ("plate", ["base", "map", "lidar", "plate"]),
+  ])
+
+  for frame, parents in choices {
     for i in 0..4 {
       (x, y, degrees) = random_pose(edit rng)
       start = if i == 0 { 0 } else { rng.below(10) * 10 }
       valid_until: Moment? = if rng.below(4) == 0 { tick(start + 20) } else { none }
-      parent = parents[rng.below(2)]
+      parent = parents[rng.below(4)]
       mount = Measured {
         id: "{frame}{i}",
         parent,
@@ -108,9 +162,20 @@ pub fn random_records(seed: u64) -> Records {
   for i in 0..20 {
     (x, y, _) = random_pose(edit rng)
     frame = ["camera", "camera", "lidar", "mast", "base", "map", "sonar"][rng.below(7)]
-    records.sightings.push(Seen { id: "s{i}", at: tick(rng.below(104) - 2), frame, x, y })
+    seen = Seen { id: "s{i}", at: tick(rng.below(104) - 2), frame, x, y }
+    records.sightings.push(seen)
+
+    // Now and then a record is repeated or contradicted, or there's one that can't be read.
+    match rng.below(24) {
+      0 => records.sightings.push(seen)
+      1 => records.sightings.push(Seen { ..seen, x: x + 1.0 })
+      2 => records.sightings.push(Seen { ..seen, id: "" })
+      3 => records.sightings.push(Seen { ..seen, id: "t{i}", frame: "" })
+      else => {}
+    }
   }
 
+  rng.shuffle(edit records.sightings)
   rng.shuffle(edit records.samples)
   rng.shuffle(edit records.mounts)
   records
@@ -127,9 +192,26 @@ test "the random runs have plenty of both outcomes" {
   for seed in 0..20 {
     records = random_records(u64(seed))
     for seen in records.sightings.filter(each => each.frame == "camera") {
-      if expected(records, seen, 500ms) is :position(_, _) { placed += 1 } else { rejected += 1 }
+      if expected(records, seen, 500ms) is :position(_, _, _) { placed += 1 } else { rejected += 1 }
     }
   }
 
   expect placed >= 20 and rejected >= 20
+}
+
+test "the random runs have every reason that their records can give" {
+  var reasons = Set<Text>()
+  for seed in 0..20 {
+    records = random_records(u64(seed))
+    for seen in records.sightings {
+      match expected(records, seen, 500ms) {
+        :position(_, _, _) => {}
+        :broken(broken) => reasons.add(broken.reason)
+        :bad_record(reason) => reasons.add(reason)
+      }
+    }
+  }
+
+  // That leaves out `overflow`, and the two for a server that fails.
+  expect reasons.size == 10
 }
