@@ -30,7 +30,10 @@ fn gist(result: CommandResult) -> List<Text> {
       return "{id} {line.at("x").float()} {line.at("y").float()}"
     }
 
-    "{id} {line.at("reason").text()} {line.at("link").at("frame").text()}"
+    reason = line.at("reason").text()
+    if reason is "unreadable_sighting" | "conflicting_sightings" { return "{id} {reason}" }
+
+    "{id} {reason} {line.at("link").at("frame").text()}"
   })
 }
 
@@ -92,6 +95,65 @@ test "each sighting that can't be placed is explained" {
 test "--max-gap bridges a longer gap, but never a reset" {
   in_lab(drive([ahead("b", 2100), ahead("c", 2500)]), () => {
     expect gist(run_command("r1 --max-gap 800ms")) == ["b reset base", "c 10 5.25"]
+  })
+}
+
+fn still(at: Moment) -> (Text, Sampled) { ("base", Sampled { at, x: 0.0, y: 0.0, degrees: 0.0 }) }
+
+test "without --max-gap, 500ms is bridged and a microsecond more isn't" {
+  records = Records {
+    sightings: [ahead("a", 250, "base"), ahead("b", 750, "base")],
+    samples: [still(ms(0)), still(ms(500)), still(ms(1000) + 1us)],
+  }
+
+  in_lab(records, () => { expect gist(run_command("r1")) == ["a 2 0", "b gap base"] })
+}
+
+fn mounted(frame: Str, parent: Str, from_ms: Int, x: F64) -> (Text, Measured) {
+  id = "{frame} on {parent}"
+  (frame, Measured { id, parent, valid_from: ms(from_ms), x, y: 0.0, degrees: 0.0 })
+}
+
+test "a part that was moved to another fixed frame is placed through that frame" {
+  records = Records {
+    sightings: [ahead("a", 50, "lidar"), ahead("b", 150, "lidar"), ahead("c", 250, "lidar")],
+    mounts: [
+      mounted("lidar", "map", 0, 1.0),
+      mounted("lidar", "shelf", 100, 1.0),
+      mounted("lidar", "base", 200, 1.0),
+      mounted("shelf", "wall", 0, 10.0),
+      mounted("wall", "map", 0, 100.0),
+    ],
+    samples: [still(ms(250))],
+  }
+
+  in_lab(records, () => {
+    expect gist(run_command("r1")) == ["a 3 0", "b 113 0", "c 3 0"]
+  })
+}
+
+test "a position that's too large is rejected at the link that made it so" {
+  records = Records {
+    sightings: [ahead("a", 0, "lidar")],
+    mounts: [
+      mounted("lidar", "shelf", 0, 1e308),
+      mounted("shelf", "wall", 0, 1e308),
+      mounted("wall", "map", 0, 0.0),
+    ],
+  }
+
+  in_lab(records, () => { expect gist(run_command("r1")) == ["a overflow shelf"] })
+}
+
+test "a bad or disputed record has its line, and counts as rejected" {
+  (bad, reason) = each<(List<Seen>, Text)>(
+    ([ahead("b", 0, "")], "unreadable_sighting"),
+    ([ahead("b", 0, "map"), ahead("b", 1, "map")], "conflicting_sightings"),
+  )
+  in_lab(drive(bad + [ahead("a", 0, "map")]), () => {
+    result = run_command("r1")
+    expect gist(result) == ["b {reason}", "a 2 0"]
+    expect result.exit_code == 1 and result.stderr == "sightmap: 1 placed, 1 rejected\n"
   })
 }
 

@@ -36,7 +36,30 @@ test "a record without an id is quoted" {
 test "any rejection is one line that names its link" (id: Text, broken: BrokenLink) {
   text = line(Verdict { key: :id(id), outcome: :rejected(cup(), broken) })
   expect not text.has('\n')
-  expect json.parse(text).at("link").at("frame").text() == broken.frame
+  expect json.decode<Line>(text).link == LinkLine { frame: broken.frame, parent: broken.parent }
+}
+
+test "each fault has its own reason, and an explanation with its details" {
+  (early, late) = (Moment.from_ms(1), Moment.from_ms(901))
+  (fault, code, detail) = each<(Fault, Text, Text)>(
+    (:gap(early, late), "gap", "{early} and {late} are 900ms apart"),
+    (:gap(early, none), "gap", "follows the one at {early}"),
+    (:gap(none, late), "gap", "before the one at {late}"),
+    (:reset(early, late), "reset", "reset between {early} and {late}"),
+    (:half_turn(early, late), "half_turn", "half a turn between {early} and {late}"),
+    (:conflicting_samples(late), "conflicting_samples", "different samples for {late}"),
+    (:motion_unavailable("down"), "motion_unavailable", "motion couldn't be fetched: down"),
+    (:no_calibration, "no_calibration", "had no calibration"),
+    (:expired_calibration("m1", late), "expired_calibration", "m1 expired at {late}"),
+    (:conflicting_calibrations("m1", "m2"), "conflicting_calibrations", "m1 and m2 differ"),
+    (:calibration_unavailable("down"), "calibration_unavailable", "couldn't be fetched: down"),
+    (:circular, "circular", "back into its own chain"),
+    (:overflow, "overflow", "too large"),
+  )
+  broken = BrokenLink { frame: "base", parent: none, fault }
+  printed = json.parse(line(Verdict { key: :id("a"), outcome: :rejected(cup(), broken) }))
+  expect printed.at("reason").text() == code
+  expect printed.at("explanation").text().contains(detail)
 }
 
 expect to_micrometre(F64.max_value()) == F64.max_value()
