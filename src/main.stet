@@ -45,6 +45,12 @@ fn connect(run: Str) -> (LogServer, CalibrationServer) {
 
 // Fails only if there's no telling what the run's sightings are, or which robot made them.
 fn survey(log: LogServer, calibrations: CalibrationServer, max_gap: Duration) -> List<Verdict> {
+  claim if succeeds {
+    any LogServer.sightings(_) returned roll {
+      result.map(verdict => verdict.key) == roll.entries.keys()
+    }
+  }
+
   setup = log.setup()
   roll = log.sightings()
   sightings = roll.readable()
@@ -53,8 +59,34 @@ fn survey(log: LogServer, calibrations: CalibrationServer, max_gap: Duration) ->
   placing.place_all(roll, rig, recording)
 }
 
+spec fn listing(verdicts: [Verdict]) -> [u8] {
+  verdicts.flat_map(verdict => "{report.line(verdict)}\n".bytes)
+}
+
+fn print_report(verdicts: [Verdict]) fails io.Error {
+  claim if succeeds { io.printed() == listing(verdicts) }
+
+  io.with_stdout(add => {
+    for verdict in verdicts { add("{report.line(verdict)}\n") }
+  })
+}
+
+// The codes are README.md's.
+spec fn exit_code_for(verdicts: [Verdict]) -> Int {
+  if every verdict in verdicts { verdict.outcome is :placed(_, _) } { return 0 }
+
+  is_worth_rerun = any verdict in verdicts {
+    verdict.outcome is :rejected(_, broken)
+      and broken.fault is :motion_unavailable(_) | :calibration_unavailable(_)
+  }
+
+  if is_worth_rerun { 3 } else { 1 }
+}
+
 // Prints the counts to standard error, and returns the exit code.
 fn summarize(verdicts: [Verdict]) -> u8 {
+  claim result == exit_code_for(verdicts)
+
   placed = verdicts.count(verdict => verdict.outcome is :placed(_, _))
   unfetched = verdicts.count(verdict => {
     verdict.outcome is :rejected(_, broken) and broken.fault.is_server_failure()
@@ -72,6 +104,23 @@ fn summarize(verdicts: [Verdict]) -> u8 {
 }
 
 fn main() -> u8 {
+  // Unless output was lost, it's exactly one line for each verdict, and the exit code sums them up.
+  claim every survey(_, _, _) returned verdicts {
+    if print_report failed _ {
+      result == 5
+    } else {
+      io.printed() == listing(verdicts) and result == exit_code_for(verdicts)
+    }
+  }
+
+  claim if result is not 2 | 4 {
+    after cli.read<Options>(_, _, _, _, _) returned _ { survey returned _ }
+  }
+
+  claim before survey(_, _, max_gap) {
+    any cli.read<Options>(_, _, _, _, _) returned options { max_gap == options.max_gap }
+  }
+
   options = cli.read<Options>("sightmap") catch e { return cli.report(e) }
   (log, calibrations) = connect(options.run) catch e {
     return io.report(Exit.bad_setting.code, "sightmap: {e}")
@@ -84,9 +133,7 @@ fn main() -> u8 {
     )
   }
 
-  io.with_stdout(add => {
-    for verdict in verdicts { add("{report.line(verdict)}\n") }
-  }) catch e {
+  print_report(verdicts) catch e {
     return io.report(Exit.output_lost.code, "sightmap: the report was cut short: {e}")
   }
 

@@ -32,6 +32,38 @@ data LinkLine {
 Line is Json
 
 pub fn line(verdict: Verdict) -> Text {
+  claim not result.has('\n')
+  claim any fields: Line { json.spells(result, fields) and fields.tells(verdict) }
+
+  json.encode(fields_of(verdict))
+}
+
+// The line names its sighting. It has a position if that was placed, and otherwise a reason and any
+// link that broke.
+spec fn Line.tells(self, verdict: Verdict) -> Bool {
+  is_named = match verdict.key {
+    :id(id) => @id == id and @record is none
+    :record(record) => @record == record and @id is none
+  }
+
+  is_refusal = @status is :rejected and @x is none and @y is none and @chain is none
+  is_named and match verdict.outcome {
+    :placed(_, placement) => @status is :placed
+      and identical(@x, some(to_micrometre(placement.point.x)))
+      and identical(@y, some(to_micrometre(placement.point.y)))
+      and @link is none
+      and @reason is none
+    :rejected(_, broken) => is_refusal
+      and @link == LinkLine { frame: broken.frame, parent: broken.parent }
+      and @reason == reason(broken.fault)
+    :unreadable(_) => is_refusal and @reason == "unreadable_sighting"
+    :disputed => is_refusal and @reason == "conflicting_sightings"
+  }
+}
+
+fn fields_of(verdict: Verdict) -> Line {
+  claim result.tells(verdict)
+
   unnamed = match verdict.outcome {
     :placed(sighting, placement) => placed(sighting, placement)
     :rejected(sighting, broken) => rejected(sighting, broken)
@@ -39,10 +71,10 @@ pub fn line(verdict: Verdict) -> Text {
     :disputed => bad_record("conflicting_sightings", "the log has different records with this id")
   }
 
-  json.encode(match verdict.key {
+  match verdict.key {
     :id(id) => Line { ..unnamed, id }
     :record(record) => Line { ..unnamed, record }
-  })
+  }
 }
 
 fn about(sighting: Sighting, status: Status) -> Line {
