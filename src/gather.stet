@@ -3,6 +3,7 @@
 import ./calibration_server { CalibrationServer }
 import ./chain { History, Rig }
 import ./log_server { LogServer, Setup }
+import ./motion { MaxGap }
 import ./recording { Recording, Samples, Stretch }
 import ./service
 import ./sightings { Sighting }
@@ -43,7 +44,7 @@ fn parents_of(found: Rig, frame: Str) -> List<Text> {
 pub fn recording(
   server: LogServer,
   instants: Map<Text, List<Moment>>,
-  max_gap: Duration,
+  max_gap: MaxGap,
 ) -> Recording {
   var stretches = Map<Text, List<Stretch>>()
   for frame, times in instants { stretches[frame] = motion(server, frame, times, max_gap) }

@@ -8,6 +8,7 @@ import settings
 import ./calibration_server { CalibrationServer }
 import ./gather
 import ./log_server { LogServer }
+import ./motion { MaxGap }
 import ./placing { Verdict }
 import ./report
 import ./service
@@ -21,8 +22,6 @@ data Options {
 }
 
 Options is cli.Cli { run as "RUN" }
-
-type MaxGap = Duration where it > 0s, "has to be more than 0s"
 
 table Exit      | code: u8 {
   all_placed    | 0
@@ -44,7 +43,7 @@ fn connect(run: Str) -> (LogServer, CalibrationServer) {
 }
 
 // Fails only if there's no telling what the run's sightings are, or which robot made them.
-fn survey(log: LogServer, calibrations: CalibrationServer, max_gap: Duration) -> List<Verdict> {
+fn survey(log: LogServer, calibrations: CalibrationServer, max_gap: MaxGap) -> List<Verdict> {
   claim if succeeds {
     any LogServer.sightings(_) returned roll {
       result.map(verdict => verdict.key) == roll.entries.keys()

@@ -3,6 +3,9 @@ import ./angle
 import ./fault { Fault }
 import ./pose { Pose }
 
+// The longest time between two samples to interpolate across.
+pub type MaxGap = Duration where it > 0s, "has to be more than 0s"
+
 // `epoch` changes whenever the frame's position is reset.
 pub data Sample { at: Moment, pose: Pose, epoch: Int }
 
@@ -31,7 +34,35 @@ spec fn Track.is_undisputed(self, sample: Sample) -> Bool {
   }
 }
 
-pub fn Track.read(self, at: Moment, max_gap: Duration) -> Reading {
+// What the fault says is true of the samples at or around that instant.
+pub spec fn Track.has_fault(self, at: Moment, max_gap: Duration, fault: Fault) -> Bool {
+  is_unsampled = every sample in @samples { sample.at != at }
+  match fault {
+    :gap(_, _) => is_unsampled and every start in @samples, end in @samples {
+      if start.at < at < end.at { end.at - start.at > max_gap }
+    }
+    :reset(before, after) => any start in @samples, end in @samples {
+      @are_around(start, end, at)
+        and start.at == before
+        and end.at == after
+        and start.epoch != end.epoch
+    }
+    :half_turn(before, after) => any start in @samples, end in @samples {
+      @are_around(start, end, at)
+        and start.at == before
+        and end.at == after
+        and angle.distance(start.pose.heading, end.pose.heading) == angle.half_turn
+    }
+    :conflicting_samples(time) => any sample in @samples {
+      sample.at == time
+        and not @is_undisputed(sample)
+        and every other in @samples { not (time < other.at <= at or at <= other.at < time) }
+    }
+    else => false
+  }
+}
+
+pub fn Track.read(self, at: Moment, max_gap: MaxGap) -> Reading {
   // A reading comes from a sample at that instant, or from the two around it.
   claim if succeeds {
     (any exact in @samples { exact.at == at and identical(result.pose, exact.pose) })
@@ -62,6 +93,9 @@ pub fn Track.read(self, at: Moment, max_gap: Duration) -> Reading {
     }
   }
 
+  claim if any exact in @samples { exact.at == at and @is_undisputed(exact) } { succeeds }
+  claim if fails fault { @has_fault(at, max_gap, fault) }
+
   later = @samples.partition_point(sample => sample.at <= at)
   before = @near(later - 1, at, max_gap)
   after = @near(later, at, max_gap)
@@ -87,6 +121,7 @@ fn Track.near(self, index: Int, at: Moment, max_gap: Duration) -> Sample? {
 // Two different samples for one instant, as a reset may log, leave no way to know which applies.
 fn Track.check_undisputed(self, sample: Sample) {
   claim succeeds == @is_undisputed(sample)
+  claim if fails fault { fault == :conflicting_samples(sample.at) }
 
   first = @samples.partition_point(other => other.at < sample.at)
   end = @samples.partition_point(other => other.at <= sample.at)

@@ -16,6 +16,29 @@ pub spec fn Mount.is_latest(self, history: [Mount], at: Moment) -> Bool {
   }
 }
 
+// What the fault says is true of the history at that instant.
+pub spec fn has_fault(history: [Mount], at: Moment, fault: Fault) -> Bool {
+  match fault {
+    :no_calibration => every mount in history { at < mount.valid_from }
+    :expired_calibration(id, end) => any mount in history {
+      mount.id == id
+        and mount.valid_from <= at
+        and mount.is_latest(history, at)
+        and mount.valid_until == end
+        and end <= at
+    }
+    :conflicting_calibrations(id, rival_id) => any mount in history, rival in history {
+      mount.id == id
+        and rival.id == rival_id
+        and rival != mount
+        and rival.valid_from == mount.valid_from
+        and mount.valid_from <= at
+        and every other in history { not (mount.valid_from < other.valid_from <= at) }
+    }
+    else => false
+  }
+}
+
 // A measurement replaces all older ones for good, so none of them comes back when it expires. The
 // history may be in any order.
 pub fn valid_at(history: [Mount], at: Moment) -> Mount {
@@ -24,6 +47,7 @@ pub fn valid_at(history: [Mount], at: Moment) -> Mount {
   }
 
   claim if any mount in history { mount.covers(at) and mount.is_latest(history, at) } { succeeds }
+  claim if fails fault { has_fault(history, at, fault) }
 
   latest = latest_begun(history, at) else fail Fault.no_calibration
   for rival in history {

@@ -1,13 +1,13 @@
 // The motion that was fetched for a run.
 import ./fault { Fault }
-import ./motion { Reading, Track }
+import ./motion { MaxGap, Reading, Track }
 import ./windows { Window }
 
 pub type Samples = known(Track) | unavailable(why: Text)
 pub data Stretch { window: Window, samples: Samples }
 
 // Each moving frame's stretches are in order of time.
-pub data Recording { max_gap: Duration, stretches: Map<Text, List<Stretch>> }
+pub data Recording { max_gap: MaxGap, stretches: Map<Text, List<Stretch>> }
 
 pub fn Recording.read(self, frame: Str, at: Moment) -> Reading {
   match @stretch(frame, at).samples {
