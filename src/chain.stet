@@ -6,11 +6,30 @@ pub const map_frame = "map"
 
 pub type History = known(List<Mount>) | unavailable(why: Text)
 
-// `moving` has the parent of each frame whose motion was logged. All other frames are fixed.
+// The frames that a run's sightings can lead to. `moving` has the parent of each one whose motion
+// was logged.
 pub data Rig { moving: Map<Text, Text>, fixed: Map<Text, History> }
 
 // A moving link has no mount.
 pub data Link { frame: Text, parent: Text, mount: Mount? }
+
+pub spec fn Rig.knows(self, frame: Str) -> Bool {
+  frame == map_frame or @moving.has(frame) or @fixed.has(frame)
+}
+
+// The frame has had that parent at some time.
+pub spec fn Rig.has_parent(self, frame: Str, parent: Str) -> Bool {
+  @moving.get(frame) == parent
+    or (@fixed.get(frame) is some(:known(history))
+      and any mount in history { mount.parent == parent })
+}
+
+// No chain from a frame that it knows can lead to one that it doesn't.
+pub spec fn Rig.is_closed(self) -> Bool {
+  every frame: Text, parent: Text {
+    if @has_parent(frame, parent) { @knows(parent) }
+  }
+}
 
 // The link is the one that the servers' records give its frame at that instant.
 pub spec fn Rig.had(self, link: Link, at: Moment) -> Bool {
@@ -36,6 +55,8 @@ pub spec fn leads(links: [Link], start: Str, end: Str) -> Bool {
 }
 
 pub fn Rig.chain(self, start: Str, at: Moment) -> List<Link> {
+  proved require @is_closed() and @knows(start)
+  claim never panics
   claim if succeeds { leads(result, start, map_frame) }
   claim if succeeds {
     every link in result { @had(link, at) }
@@ -43,7 +64,7 @@ pub fn Rig.chain(self, start: Str, at: Moment) -> List<Link> {
 
   var links = List<Link>(), frame: Text = start
   while frame != map_frame {
-    invariant leads(links, start, frame)
+    invariant leads(links, start, frame) and @knows(frame)
 
     link = @link(frame, at) catch fault { fail BrokenLink { frame, parent: none, fault } }
     links.push(link)
@@ -58,6 +79,9 @@ pub fn Rig.chain(self, start: Str, at: Moment) -> List<Link> {
 }
 
 fn Rig.link(self, frame: Str, at: Moment) -> Link {
+  proved require frame != map_frame and @knows(frame)
+  claim never panics
+  claim if succeeds { @has_parent(frame, result.parent) }
   claim if succeeds { result.frame == frame and @had(result, at) }
 
   if @moving.get(frame) is some(parent) { return Link { frame, parent, mount: none } }

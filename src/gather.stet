@@ -11,28 +11,105 @@ import ./windows
 
 // Works up from the sightings' frames, through every parent that each has ever had.
 pub fn rig(server: CalibrationServer, setup: Setup, sightings: [Sighting]) -> Rig {
-  var found = Rig { moving: setup.moving, fixed: Map() }
-  var visited = Set<Text>.of([chain.map_frame])
-  var frontier = Set.of(sightings.map(sighting => sighting.frame)).difference(visited)
+  claim result.is_closed() and every sighting in sightings { result.knows(sighting.frame) }
+  claim follows(result, setup)
+
+  var found = Rig { moving: Map(), fixed: Map() }
+  var frontier = unknown(found, sightings.map(sighting => sighting.frame))
   while not frontier.is_empty() {
-    visited.add_all(frontier)
-    fixed = frontier.keys().filter(frame => not found.moving.has(frame))
-    answers = service.ask_each(fixed, frame => server.history(setup.robot, frame))
-    for i, answer in take answers {
-      found.fixed[fixed[i]] = match take answer {
-        :got(history) => :known(history)
-        :failed(failure) => :unavailable(failure.why)
+    invariant follows(found, setup) and not frontier.has(chain.map_frame)
+    invariant every sighting in sightings {
+      found.knows(sighting.frame) or frontier.has(sighting.frame)
+    }
+
+    invariant every frame: Text, parent: Text {
+      if found.has_parent(frame, parent) { found.knows(parent) or frontier.has(parent) }
+    }
+
+    look_up(edit found, server, setup, frontier)
+    parents = frontier.flat_map(frame => parents_of(found, frame))
+    prove every frame in frontier {
+      every parent: Text {
+        if found.has_parent(frame, parent) { parents.has(parent) }
       }
     }
 
-    parents = frontier.keys().flat_map(frame => parents_of(found, frame))
-    frontier = Set.of(parents).difference(visited)
+    frontier = unknown(found, parents)
   }
 
   found
 }
 
+// The log decides which frames move, and what their parents are.
+spec fn follows(found: Rig, setup: Setup) -> Bool {
+  (every frame, parent in found.moving { setup.moving.get(frame) == parent })
+    and every frame, _ in found.fixed { not setup.moving.has(frame) }
+}
+
+// Each of the frames that has yet to be looked up, once.
+fn unknown(found: Rig, frames: [Text]) -> List<Text> {
+  claim every frame in frames { found.knows(frame) or result.has(frame) }
+  claim every frame in result { not found.knows(frame) }
+
+  Set.of(frames).keys().filter(frame => {
+    frame != chain.map_frame and not found.moving.has(frame) and not found.fixed.has(frame)
+  })
+}
+
+fn look_up(edit found: Rig, server: CalibrationServer, setup: Setup, frames: [Text]) {
+  claim if follows(old found, setup) { follows(found, setup) }
+  claim every frame: Text {
+    found.knows(frame) == ((old found).knows(frame) or frames.has(frame))
+  }
+
+  claim every frame: Text, parent: Text {
+    if found.has_parent(frame, parent) {
+      (old found).has_parent(frame, parent) or frames.has(frame)
+    }
+  }
+
+  spec earlier = found
+  for i, frame in frames {
+    invariant identical(found.fixed, earlier.fixed)
+    invariant every other: Text {
+      found.moving.get(other)
+        == if frames[..i].has(other) and setup.moving.has(other) {
+          setup.moving.get(other)
+        } else {
+          earlier.moving.get(other)
+        }
+    }
+
+    if setup.moving.get(frame) is some(parent) { found.moving[frame] = parent }
+  }
+
+  fixed = frames.filter(frame => not setup.moving.has(frame))
+  answers = service.ask_each(fixed, frame => server.history(setup.robot, frame))
+  spec with_moving = found
+  for i, answer in take answers {
+    invariant identical(found.moving, with_moving.moving)
+    invariant every other: Text {
+      if fixed[..i].has(other) {
+        found.fixed.has(other)
+      } else {
+        identical(found.fixed.get(other), earlier.fixed.get(other))
+      }
+    }
+
+    found.fixed[fixed[i]] = match take answer {
+      :got(history) => :known(history)
+      :failed(failure) => :unavailable(failure.why)
+    }
+  }
+}
+
 fn parents_of(found: Rig, frame: Str) -> List<Text> {
+  proved require found.moving.has(frame) != found.fixed.has(frame)
+  claim never panics
+  claim every parent: Text {
+    if found.has_parent(frame, parent) { result.has(parent) }
+  }
+
   if found.moving.get(frame) is some(parent) { return [parent] }
 
   match found.fixed[frame] {

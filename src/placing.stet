@@ -21,6 +21,8 @@ pub data Verdict { key: Key, outcome: Outcome }
 
 // The instants at which each moving frame's pose is needed.
 pub fn instants_needed(sightings: [Sighting], rig: Rig) -> Map<Text, List<Moment>> {
+  proved require rig.is_closed() and every sighting in sightings { rig.knows(sighting.frame) }
+
   var instants = Map<Text, List<Moment>>()
   for sighting in sightings {
     // `place` reports a broken chain, and reads no motion for it.
@@ -33,7 +35,16 @@ pub fn instants_needed(sightings: [Sighting], rig: Rig) -> Map<Text, List<Moment
   instants
 }
 
+// All that placing the sighting can need was asked for, whatever the servers answered.
+pub spec fn was_fetched(sighting: Sighting, rig: Rig) -> Bool {
+  rig.is_closed() and rig.knows(sighting.frame)
+}
+
 pub fn place_all(roll: Roll, rig: Rig, recording: Recording) -> List<Verdict> {
+  proved require every _, entry in roll.entries {
+    if entry is :seen(sighting) { was_fetched(sighting, rig) }
+  }
+
   // Every sighting appears once.
   claim result.map(verdict => verdict.key) == roll.entries.keys()
   claim every verdict in result {
@@ -47,6 +58,7 @@ pub fn place_all(roll: Roll, rig: Rig, recording: Recording) -> List<Verdict> {
 }
 
 fn judge(entry: Entry, rig: Rig, recording: Recording) -> Outcome {
+  proved require if entry is :seen(sighting) { was_fetched(sighting, rig) }
   claim if result is :placed(sighting, placement) {
     identical(entry, :seen(sighting)) and is_sound(placement, sighting, rig, recording)
   }
@@ -89,6 +101,7 @@ spec fn carried(start: Point, steps: [Step]) -> Point {
 }
 
 fn place(sighting: Sighting, rig: Rig, recording: Recording) -> Placement {
+  proved require was_fetched(sighting, rig)
   claim if succeeds { is_sound(result, sighting, rig, recording) }
 
   links = rig.chain(sighting.frame, sighting.at)
