@@ -54,17 +54,72 @@ pub spec fn leads(links: [Link], start: Str, end: Str) -> Bool {
     and every i in 1..links.size { links[i].frame == links[i - 1].parent }
 }
 
+// The links of that instant lead from `start` to `end`, and don't go on past the map.
+pub spec fn Rig.is_path(self, links: [Link], start: Str, end: Str, at: Moment) -> Bool {
+  leads(links, start, end) and every link in links { link.frame != map_frame and @had(link, at) }
+}
+
+// The frame is fixed, and the fault is true of its calibrations at that instant.
+pub spec fn Rig.has_fault(self, frame: Str, at: Moment, fault: Fault) -> Bool {
+  not @moving.has(frame) and match @fixed.get(frame) {
+    some(:known(history)) => mounts.has_fault(history, at, fault)
+    some(:unavailable(why)) => fault == :calibration_unavailable(why)
+    none => false
+  }
+}
+
+// The chain from `start` gets as far as the named link, which has no calibration or closes a
+// circle.
+pub spec fn Rig.breaks_at(self, start: Str, at: Moment, broken: BrokenLink) -> Bool {
+  any links: List<Link> {
+    if broken.parent is some(parent) {
+      broken.fault is :circular
+        and @is_path(links, start, parent, at)
+        and links.last()?.frame == broken.frame
+        and any passed in links { passed.frame == parent }
+    } else {
+      broken.frame != map_frame
+        and @is_path(links, start, broken.frame, at)
+        and @has_fault(broken.frame, at, broken.fault)
+    }
+  }
+}
+
 pub fn Rig.chain(self, start: Str, at: Moment) -> List<Link> {
   proved require @is_closed() and @knows(start)
   claim never panics
-  claim if succeeds { leads(result, start, map_frame) }
-  claim if succeeds {
-    every link in result { @had(link, at) }
+  claim terminates
+  claim if succeeds { @is_path(result, start, map_frame, at) }
+  claim if fails broken { @breaks_at(start, at, broken) }
+
+  // If there's a chain, it's found, and there's no other.
+  claim every good: List<Link> {
+    if @is_path(good, start, map_frame, at) { succeeds and result == good }
   }
 
   var links = List<Link>(), frame: Text = start
   while frame != map_frame {
-    invariant leads(links, start, frame) and @knows(frame)
+    invariant @is_path(links, start, frame, at) and @knows(frame)
+    invariant every passed in links { passed.frame != frame }
+    invariant every good: List<Link> {
+      if @is_path(good, start, map_frame, at) {
+        links.size <= good.size and every i in 0..links.size { links[i] == good[i] }
+      }
+    }
+
+    decreases unpassed(@moving.keys() + @fixed.keys(), links)
+
+    prove every good: List<Link> {
+      if @is_path(good, start, map_frame, at) {
+        links.size < good.size
+          and good[links.size].frame == frame
+          and every i in 0..=links.size { good[i].frame != good[links.size].parent }
+      }
+    } by {
+      prove every i in 0..=links.size { good[i].frame != good[links.size].parent } by {
+        no_circle(self, good, start, at, i, links.size)
+      }
+    }
 
     link = @link(frame, at) catch fault { fail BrokenLink { frame, parent: none, fault } }
     links.push(link)
@@ -83,6 +138,10 @@ fn Rig.link(self, frame: Str, at: Moment) -> Link {
   claim never panics
   claim if succeeds { @has_parent(frame, result.parent) }
   claim if succeeds { result.frame == frame and @had(result, at) }
+  claim if fails fault { @has_fault(frame, at, fault) }
+  claim every good: Link {
+    if good.frame == frame and @had(good, at) { succeeds and result == good }
+  }
 
   if @moving.get(frame) is some(parent) { return Link { frame, parent, mount: none } }
 
@@ -93,4 +152,17 @@ fn Rig.link(self, frame: Str, at: Moment) -> Link {
       Link { frame, parent: mount.parent, mount }
     }
   }
+}
+
+spec fn unpassed(frames: [Text], links: [Link]) -> Int {
+  frames.count(frame => not links.any(link => link.frame == frame))
+}
+
+// A frame has one parent at a time, so a chain that came back to one would never reach the map.
+proof fn no_circle(rig: Rig, links: [Link], start: Str, at: Moment, early: Int, late: Int) {
+  require rig.is_path(links, start, map_frame, at), 0 <= early <= late < links.size
+  claim links[early].frame != links[late].parent
+  decreases links.size - late
+
+  if late + 1 < links.size { no_circle(rig, links, start, at, early + 1, late + 1) }
 }
