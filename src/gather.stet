@@ -4,7 +4,7 @@ import ./calibration_server { CalibrationServer }
 import ./chain { History, Rig }
 import ./log_server { LogServer, Setup }
 import ./motion { MaxGap }
-import ./recording { Recording, Samples, Stretch }
+import ./recording { Recording, Samples, Stretch, serve }
 import ./service
 import ./sightings { Sighting }
 import ./windows
@@ -123,12 +123,19 @@ pub fn recording(
   instants: Map<Text, List<Moment>>,
   max_gap: MaxGap,
 ) -> Recording {
+  claim result.max_gap == max_gap
+  claim every frame, times in instants {
+    every at in times { result.covers(frame, at) }
+  }
+
   var stretches = Map<Text, List<Stretch>>()
   for frame, times in instants { stretches[frame] = motion(server, frame, times, max_gap) }
   Recording { max_gap, stretches }
 }
 
-fn motion(server: LogServer, frame: Str, times: [Moment], max_gap: Duration) -> List<Stretch> {
+fn motion(server: LogServer, frame: Str, times: [Moment], max_gap: MaxGap) -> List<Stretch> {
+  claim every at in times { serve(result, at) }
+
   wanted = windows.around(times, max_gap)
   answers = service.ask_each(wanted, window => {
     (start, end) = window.reach(max_gap)
@@ -137,6 +144,8 @@ fn motion(server: LogServer, frame: Str, times: [Moment], max_gap: Duration) -> 
 
   var stretches = List<Stretch>()
   for i, answer in take answers {
+    invariant stretches.map(stretch => stretch.window) == wanted[..i]
+
     samples: Samples = match take answer {
       :got(track) => :known(track)
       :failed(failure) => :unavailable(failure.why)

@@ -19,15 +19,43 @@ pub type Outcome =
 
 pub data Verdict { key: Key, outcome: Outcome }
 
+// The sighting has a whole chain, and the frame is one of its moving links.
+pub spec fn needs_motion(sighting: Sighting, rig: Rig, frame: Str) -> Bool {
+  any links: List<Link> {
+    rig.is_path(links, sighting.frame, chain.map_frame, sighting.at)
+      and any link in links { link.mount is none and link.frame == frame }
+  }
+}
+
 // The instants at which each moving frame's pose is needed.
 pub fn instants_needed(sightings: [Sighting], rig: Rig) -> Map<Text, List<Moment>> {
   proved require rig.is_closed() and every sighting in sightings { rig.knows(sighting.frame) }
+  claim every sighting in sightings {
+    every frame: Text {
+      if needs_motion(sighting, rig, frame) { lists(result, frame, sighting.at) }
+    }
+  }
 
   var instants = Map<Text, List<Moment>>()
-  for sighting in sightings {
+  for i, sighting in sightings {
+    invariant every done in sightings[..i] {
+      every frame: Text {
+        if needs_motion(done, rig, frame) { lists(instants, frame, done.at) }
+      }
+    }
+
     // `place` reports a broken chain, and reads no motion for it.
     links = rig.chain(sighting.frame, sighting.at) catch _ { continue }
-    for link in links {
+    spec earlier = instants
+    for j, link in links {
+      invariant every frame: Text, at: Moment {
+        if lists(earlier, frame, at) { lists(instants, frame, at) }
+      }
+
+      invariant every done in links[..j] {
+        done.mount is not none or lists(instants, done.frame, sighting.at)
+      }
+
       if link.mount is none { instants.get_or_insert(link.frame, []).push(sighting.at) }
     }
   }
@@ -35,15 +63,23 @@ pub fn instants_needed(sightings: [Sighting], rig: Rig) -> Map<Text, List<Moment
   instants
 }
 
+pub spec fn lists(instants: Map<Text, List<Moment>>, frame: Str, at: Moment) -> Bool {
+  instants.get(frame) is some(times) and times.has(at)
+}
+
 // All that placing the sighting can need was asked for, whatever the servers answered.
-pub spec fn was_fetched(sighting: Sighting, rig: Rig) -> Bool {
-  rig.is_closed() and rig.knows(sighting.frame)
+pub spec fn was_fetched(sighting: Sighting, rig: Rig, recording: Recording) -> Bool {
+  rig.is_closed() and rig.knows(sighting.frame) and every frame: Text {
+    if needs_motion(sighting, rig, frame) { recording.covers(frame, sighting.at) }
+  }
 }
 
 pub fn place_all(roll: Roll, rig: Rig, recording: Recording) -> List<Verdict> {
   proved require every _, entry in roll.entries {
-    if entry is :seen(sighting) { was_fetched(sighting, rig) }
+    if entry is :seen(sighting) { was_fetched(sighting, rig, recording) }
   }
+
+  claim never panics
 
   // Every sighting appears once.
   claim result.map(verdict => verdict.key) == roll.entries.keys()
@@ -58,7 +94,7 @@ pub fn place_all(roll: Roll, rig: Rig, recording: Recording) -> List<Verdict> {
 }
 
 fn judge(entry: Entry, rig: Rig, recording: Recording) -> Outcome {
-  proved require if entry is :seen(sighting) { was_fetched(sighting, rig) }
+  proved require if entry is :seen(sighting) { was_fetched(sighting, rig, recording) }
   claim if result is :placed(sighting, placement) {
     identical(entry, :seen(sighting)) and is_sound(placement, sighting, rig, recording)
   }
@@ -91,6 +127,8 @@ spec fn has_true_pose(step: Step, at: Moment, recording: Recording) -> Bool {
     return identical(step.pose, mount.pose) and step.source == :calibration(mount.id)
   }
 
+  if not recording.covers(step.link.frame, at) { return false }
+
   reading = recording.read(step.link.frame, at) catch _ { return false }
   identical(step.pose, reading.pose) and step.source == :samples(reading.before, reading.after)
 }
@@ -101,7 +139,7 @@ spec fn carried(start: Point, steps: [Step]) -> Point {
 }
 
 fn place(sighting: Sighting, rig: Rig, recording: Recording) -> Placement {
-  proved require was_fetched(sighting, rig)
+  proved require was_fetched(sighting, rig, recording)
   claim if succeeds { is_sound(result, sighting, rig, recording) }
 
   links = rig.chain(sighting.frame, sighting.at)
@@ -110,6 +148,7 @@ fn place(sighting: Sighting, rig: Rig, recording: Recording) -> Placement {
 }
 
 fn resolve(link: Link, at: Moment, recording: Recording) -> Step {
+  proved require link.mount is not none or recording.covers(link.frame, at)
   claim if succeeds {
     identical(result.link, link) and has_true_pose(result, at, recording)
   }

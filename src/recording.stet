@@ -6,10 +6,22 @@ import ./windows { Window }
 pub type Samples = known(Track) | unavailable(why: Text)
 pub data Stretch { window: Window, samples: Samples }
 
-// Each moving frame's stretches are in order of time.
 pub data Recording { max_gap: MaxGap, stretches: Map<Text, List<Stretch>> }
 
+// The frame's motion around that instant was asked for, and its stretches are in order of time.
+pub spec fn Recording.covers(self, frame: Str, at: Moment) -> Bool {
+  @stretches.get(frame) is some(stretches) and serve(stretches, at)
+}
+
+pub spec fn serve(stretches: [Stretch], at: Moment) -> Bool {
+  windows.are_in_order(stretches.map(stretch => stretch.window))
+    and any stretch in stretches { stretch.window.serves(at) }
+}
+
 pub fn Recording.read(self, frame: Str, at: Moment) -> Reading {
+  proved require @covers(frame, at)
+  claim never panics
+
   match @stretch(frame, at).samples {
     :known(track) => track.read(at, @max_gap)
     :unavailable(why) => fail Fault.motion_unavailable(why)
@@ -17,6 +29,14 @@ pub fn Recording.read(self, frame: Str, at: Moment) -> Reading {
 }
 
 fn Recording.stretch(self, frame: Str, at: Moment) -> read Stretch {
+  proved require @covers(frame, at)
+  claim never panics
+  claim any stretch in @stretches[frame] { identical(stretch, result) }
+  claim result.window.serves(at)
+  claim every stretch in @stretches[frame] {
+    if stretch.window.serves(at) { identical(stretch, result) }
+  }
+
   if @stretches.get(frame) is some(stretches)
       and stretches.get(stretches.partition_point(each => each.window.last < at)) is some(stretch)
       and stretch.window.serves(at) {

@@ -20,10 +20,33 @@ pub fn Window.reach(self, max_gap: Duration) -> (Moment, Moment) {
   (@first - max_gap, @last + max_gap)
 }
 
-// Returns the windows in order of time.
+// No two overlap, and they're in order of time.
+pub spec fn are_in_order(windows: [Window]) -> Bool {
+  (every window in windows { window.first <= window.last })
+    and every i in 0..windows.size, j in i + 1..windows.size { windows[i].last < windows[j].first }
+}
+
 pub fn around(instants: [Moment], max_gap: Duration) -> List<Window> {
+  proved require max_gap >= 0s
+  claim are_in_order(result)
+  claim every at in instants {
+    any window in result { window.serves(at) }
+  }
+
   var windows = List<Window>()
-  for at in instants.sorted() {
+  sorted = instants.sorted()
+  for i, at in sorted {
+    invariant are_in_order(windows)
+    invariant every done in sorted[..i] {
+      any window in windows { window.serves(done) }
+    }
+
+    invariant if windows.last() is some(window) {
+      i > 0
+        and window.last == sorted[i - 1]
+        and window.last - window.first <= max_gap * max_gaps_per_window
+    }
+
     if edit windows.last() is some(window)
         and at - window.last <= max_gap * 2
         and at - window.first <= max_gap * max_gaps_per_window {
