@@ -84,10 +84,7 @@ pub fn place_all(roll: Roll, rig: Rig, recording: Recording) -> List<Verdict> {
   // Every sighting appears once.
   claim result.map(verdict => verdict.key) == roll.entries.keys()
   claim every verdict in result {
-    if verdict.outcome is :placed(sighting, placement) {
-      identical(roll.entries[verdict.key], :seen(sighting))
-        and is_sound(placement, sighting, rig, recording)
-    }
+    is_right(verdict.outcome, roll.entries[verdict.key], rig, recording)
   }
 
   roll.entries.map((key, entry) => Verdict { key, outcome: judge(entry, rig, recording) })
@@ -95,9 +92,7 @@ pub fn place_all(roll: Roll, rig: Rig, recording: Recording) -> List<Verdict> {
 
 fn judge(entry: Entry, rig: Rig, recording: Recording) -> Outcome {
   proved require if entry is :seen(sighting) { was_fetched(sighting, rig, recording) }
-  claim if result is :placed(sighting, placement) {
-    identical(entry, :seen(sighting)) and is_sound(placement, sighting, rig, recording)
-  }
+  claim is_right(result, entry, rig, recording)
 
   match entry {
     :unreadable(why) => :unreadable(why)
@@ -112,14 +107,53 @@ fn judge(entry: Entry, rig: Rig, recording: Recording) -> Outcome {
   }
 }
 
+pub spec fn is_right(outcome: Outcome, entry: Entry, rig: Rig, recording: Recording) -> Bool {
+  match outcome {
+    :placed(sighting, placement) =>
+      identical(entry, :seen(sighting)) and is_sound(placement, sighting, rig, recording)
+    :rejected(sighting, broken) => identical(entry, :seen(sighting))
+      and is_broken(broken, sighting, rig, recording)
+      and (broken.fault is :overflow or not has_good_chain(sighting, rig, recording))
+    :unreadable(why) => entry == :unreadable(why)
+    :disputed => entry is :disputed
+  }
+}
+
 // The steps lead from the sighting's frame to the map, by the links, calibrations and motion of its
-// own instant, and the point went through all of them.
+// own instant.
+spec fn is_good_chain(steps: [Step], sighting: Sighting, rig: Rig, recording: Recording) -> Bool {
+  rig.is_path(steps.map(step => step.link), sighting.frame, chain.map_frame, sighting.at)
+    and every step in steps { has_true_pose(step, sighting.at, recording) }
+}
+
+spec fn has_good_chain(sighting: Sighting, rig: Rig, recording: Recording) -> Bool {
+  any steps: List<Step> { is_good_chain(steps, sighting, rig, recording) }
+}
+
+// The point went through every step of a good chain.
 spec fn is_sound(placement: Placement, sighting: Sighting, rig: Rig, recording: Recording) -> Bool {
-  chain.leads(placement.steps.map(step => step.link), sighting.frame, chain.map_frame)
+  is_good_chain(placement.steps, sighting, rig, recording)
     and identical(placement.point, carried(sighting.point, placement.steps))
-    and every step in placement.steps {
-      rig.had(step.link, sighting.at) and has_true_pose(step, sighting.at, recording)
+}
+
+// The link is on the sighting's own chain, and the fault is true of it at the sighting's instant.
+spec fn is_broken(broken: BrokenLink, sighting: Sighting, rig: Rig, recording: Recording) -> Bool {
+  rig.breaks_at(sighting.frame, sighting.at, broken)
+    or (needs_motion(sighting, rig, broken.frame)
+      and broken.parent == rig.moving.get(broken.frame)
+      and recording.has_fault(broken.frame, sighting.at, broken.fault))
+    or any steps: List<Step> {
+      is_good_chain(steps, sighting, rig, recording) and overflows_at(broken, sighting.point, steps)
     }
+}
+
+spec fn overflows_at(broken: BrokenLink, start: Point, steps: [Step]) -> Bool {
+  broken.fault is :overflow and any i, step in steps {
+    broken.frame == step.link.frame
+      and broken.parent == step.link.parent
+      and not carried(start, steps[..i + 1]).is_finite()
+      and (i == 0 or carried(start, steps[..i]).is_finite())
+  }
 }
 
 spec fn has_true_pose(step: Step, at: Moment, recording: Recording) -> Bool {
@@ -141,6 +175,10 @@ spec fn carried(start: Point, steps: [Step]) -> Point {
 fn place(sighting: Sighting, rig: Rig, recording: Recording) -> Placement {
   proved require was_fetched(sighting, rig, recording)
   claim if succeeds { is_sound(result, sighting, rig, recording) }
+  claim if fails broken { is_broken(broken, sighting, rig, recording) }
+  claim if has_good_chain(sighting, rig, recording) {
+    succeeds or fails BrokenLink { fault: :overflow, .. }
+  }
 
   links = rig.chain(sighting.frame, sighting.at)
   steps = links.map(link => resolve(link, sighting.at, recording))
@@ -151,6 +189,14 @@ fn resolve(link: Link, at: Moment, recording: Recording) -> Step {
   proved require link.mount is not none or recording.covers(link.frame, at)
   claim if succeeds {
     identical(result.link, link) and has_true_pose(result, at, recording)
+  }
+
+  claim if fails broken {
+    link.mount is none
+      and broken.frame == link.frame
+      and broken.parent == link.parent
+      and recording.has_fault(link.frame, at, broken.fault)
+      and recording.read(link.frame, at) fails _
   }
 
   if link.mount is some(mount) {
@@ -166,10 +212,13 @@ fn resolve(link: Link, at: Moment, recording: Recording) -> Step {
 
 fn carry(start: Point, steps: [Step]) -> Point {
   claim if succeeds { identical(result, carried(start, steps)) }
+  claim if succeeds and start.is_finite() { result.is_finite() }
+  claim if fails broken { overflows_at(broken, start, steps) }
 
   var point = start
   for i, step in steps {
     invariant identical(point, carried(start, steps[..i]))
+    invariant i == 0 or point.is_finite()
 
     point = step.pose.to_parent(point)
     if not point.is_finite() {

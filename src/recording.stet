@@ -18,9 +18,31 @@ pub spec fn serve(stretches: [Stretch], at: Moment) -> Bool {
     and any stretch in stretches { stretch.window.serves(at) }
 }
 
+// The fault is true of the frame's samples at that instant, or says why they couldn't be fetched.
+pub spec fn Recording.has_fault(self, frame: Str, at: Moment, fault: Fault) -> Bool {
+  @stretches.get(frame) is some(stretches) and any stretch in stretches {
+    stretch.window.serves(at) and match stretch.samples {
+      :known(track) => track.has_fault(at, @max_gap, fault)
+      :unavailable(why) => fault == :motion_unavailable(why)
+    }
+  }
+}
+
 pub fn Recording.read(self, frame: Str, at: Moment) -> Reading {
   proved require @covers(frame, at)
   claim never panics
+  claim if fails fault { @has_fault(frame, at, fault) }
+
+  // It reads that frame's own samples for that instant, with the run's limit on gaps.
+  claim every stretch in @stretches[frame] {
+    if stretch.window.serves(at) {
+      if stretch.samples is :known(track) and track.read(at, @max_gap) returns reading {
+        succeeds and identical(result, reading)
+      } else {
+        fails
+      }
+    }
+  }
 
   match @stretch(frame, at).samples {
     :known(track) => track.read(at, @max_gap)
