@@ -3,11 +3,12 @@
 import ./calibration_server { CalibrationServer }
 import ./chain { History, Rig }
 import ./log_server { LogServer, Setup }
-import ./motion { MaxGap }
+import ./motion { MaxGap, Track }
+import ./mounts { Mount }
 import ./recording { Recording, Samples, Stretch, serve }
-import ./service
+import ./service { Answer }
 import ./sightings { Sighting }
-import ./windows
+import ./windows { Window }
 
 // Works up from the sightings' frames, through every parent that each has ever had.
 pub fn rig(server: CalibrationServer, setup: Setup, sightings: [Sighting]) -> Rig {
@@ -68,6 +69,12 @@ fn look_up(edit found: Rig, server: CalibrationServer, setup: Setup, frames: [Te
     }
   }
 
+  // Each fixed frame has its own answer, and a failure is never taken for a lack of measurements.
+  claim any service.ask_each<Text, List<Mount>>(asked, _) returned answers {
+    asked == frames.filter(frame => not setup.moving.has(frame))
+      and every frame in asked { has_answer(found, frame, asked, answers) }
+  }
+
   spec earlier = found
   for i, frame in frames {
     invariant identical(found.fixed, earlier.fixed)
@@ -86,6 +93,7 @@ fn look_up(edit found: Rig, server: CalibrationServer, setup: Setup, frames: [Te
   fixed = frames.filter(frame => not setup.moving.has(frame))
   answers = service.ask_each(fixed, frame => server.history(setup.robot, frame))
   spec with_moving = found
+  spec given = answers
   for i, answer in take answers {
     invariant identical(found.moving, with_moving.moving)
     invariant every other: Text {
@@ -96,9 +104,20 @@ fn look_up(edit found: Rig, server: CalibrationServer, setup: Setup, frames: [Te
       }
     }
 
+    invariant every frame in fixed[..i] { has_answer(found, frame, fixed, given) }
+
     found.fixed[fixed[i]] = match take answer {
       :got(history) => :known(history)
       :failed(failure) => :unavailable(failure.why)
+    }
+  }
+}
+
+spec fn has_answer(found: Rig, frame: Str, asked: [Text], answers: [Answer<List<Mount>>]) -> Bool {
+  any i, answer in answers {
+    asked.get(i) == frame and match answer {
+      :got(history) => found.fixed.get(frame) is some(:known(kept)) and identical(kept, history)
+      :failed(failure) => found.fixed.get(frame) == :unavailable(failure.why)
     }
   }
 }
@@ -135,6 +154,16 @@ pub fn recording(
 
 fn motion(server: LogServer, frame: Str, times: [Moment], max_gap: MaxGap) -> List<Stretch> {
   claim every at in times { serve(result, at) }
+
+  // Each window has its own answer, and a failure is never taken for a lack of samples.
+  claim any service.ask_each<Window, Track>(wanted, _) returned answers {
+    result.map(stretch => stretch.window) == wanted and every i, answer in answers {
+      match answer {
+        :got(track) => identical(result[i].samples, :known(track))
+        :failed(failure) => result[i].samples == :unavailable(failure.why)
+      }
+    }
+  }
 
   wanted = windows.around(times, max_gap)
   answers = service.ask_each(wanted, window => {

@@ -50,6 +50,18 @@ fn survey(log: LogServer, calibrations: CalibrationServer, max_gap: MaxGap) -> L
     }
   }
 
+  // The verdicts are about what was fetched, and the limit on gaps is the one that was asked for.
+  claim before placing.place_all(roll, rig, recording) {
+    recording.max_gap == max_gap
+      and (any LogServer.sightings(_) returned fetched { identical(fetched, roll) })
+      and (any gather.rig(_, _, _) returned fetched { identical(fetched, rig) })
+      and any gather.recording(_, _, _) returned fetched { identical(fetched, recording) }
+  }
+
+  claim if succeeds {
+    last placing.place_all returned verdicts and identical(result, verdicts)
+  }
+
   setup = log.setup()
   roll = log.sightings()
   sightings = roll.readable()

@@ -264,6 +264,43 @@ test "motion that can't be fetched isn't called a gap" {
   })
 }
 
+test "among many requests for motion, each sighting gets its own, and a bad one costs no other" {
+  bad = each(0, 7, 8, 19)
+  var records = Records {}
+  for i in 0..20 {
+    records.sightings.push(ahead("s{i}", i * 10_000, "base"))
+    x = if i == bad { F64.nan() } else { F64(i) }
+    records.samples.push(("base", Sampled { at: ms(i * 10_000), x, y: 0.0, degrees: 0.0 }))
+  }
+
+  in_lab(records, () => {
+    result = simulate(only: [], () => run_command("r1"))
+    expect result.exit_code == 3
+    expect gist(result) == List.filled_by(20, i => {
+      if i == bad { "s{i} motion_unavailable base" } else { "s{i} {i + 2} 0" }
+    })
+  })
+}
+
+test "among many fixed frames, each gets its own history, and a bad one costs no other" {
+  bad = each(0, 7, 8, 19)
+  var records = Records {}
+  for i in 0..20 {
+    records.sightings.push(ahead("s{i}", 100, "f{i}"))
+    records.mounts.push(mounted("f{i}", "map", 0, F64(i)))
+  }
+
+  // Skipping this one would leave the frame's older measurement in force.
+  records.mounts.push(mounted("f{bad}", "map", 50, F64.nan()))
+  in_lab(records, () => {
+    result = simulate(only: [], () => run_command("r1"))
+    expect result.exit_code == 3
+    expect gist(result) == List.filled_by(20, i => {
+      if i == bad { "s{i} calibration_unavailable f{i}" } else { "s{i} {i + 2} 0" }
+    })
+  })
+}
+
 test "a log server that hangs isn't waited on for every window" {
   in_lab(drive(List.filled_by(100, i => ahead("s{i}", i * 10_000, "base"))), () => {
     set_peer_behavior("log", Behavior { path: "/motion", response: :stall })

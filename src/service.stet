@@ -21,6 +21,12 @@ pub fn client(url: Url) -> web.Client {
 }
 
 pub fn get<T: Json + Owned>(api: web.Client, path: Url) -> T {
+  claim if succeeds {
+    last web.Client.send returned :response(response) and response.status == 200
+  }
+
+  claim if succeeds { json.decode<T> returned _ }
+
   call = web.Request { decompress: true, allow_close_delimited: true }
   sent = api.send(path, call)
   :response(response) = sent else fail Failure {
@@ -42,6 +48,11 @@ Page<T: Json> is Json
 // Returns the whole list or fails, since a list with a page missing could hide a reset or a newer
 // calibration. `path` has a query already.
 pub fn get_list<T: Json + Owned>(api: web.Client, path: Url) -> List<T> {
+  claim if succeeds { get never failed }
+  claim if succeeds {
+    any get<Page<T>>(_, _) returned page { page.next is none }
+  }
+
   var items = List<T>(), cursors = Set<Text>()
   var page = get<Page<T>>(api, path)
   loop {
