@@ -301,6 +301,18 @@ test "among many fixed frames, each gets its own history, and a bad one costs no
   })
 }
 
+test "a call that hangs is tried four times, for 10s each" {
+  in_lab(drive([]), () => {
+    set_peer_behavior("log", Behavior { path: "/rig", response: :stall })
+    (since, start) = (checkpoint(), Clock.now())
+    expect run_command("r1").exit_code == 4
+    expect since.outgoing_calls("GET /rig").size == 4
+
+    // The pauses between the tries are random, and add up to a few seconds at most.
+    expect 40s <= Clock.now() - start < 44s
+  })
+}
+
 test "a log server that hangs isn't waited on for every window" {
   in_lab(drive(List.filled_by(100, i => ahead("s{i}", i * 10_000, "base"))), () => {
     set_peer_behavior("log", Behavior { path: "/motion", response: :stall })

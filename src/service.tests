@@ -23,6 +23,11 @@ test "a list with a bad page isn't returned in part" {
   expect numbers(edit http) fails Failure { is_outage: false, .. }
 }
 
+test "a list that's marked as partial isn't taken for the whole" {
+  var http = web.FakeHttp { replies: [web.reply(206, `{"items":[1]}`)] }
+  expect numbers(edit http) fails Failure { is_outage: false, .. }
+}
+
 fn doubled_up_to_20(number: Int, is_outage: Bool) -> Int {
   if 20 < number <= 40 { fail Failure { why: "no", is_outage } }
   number * 2
