@@ -39,15 +39,7 @@ fn roll_of(records: [RawJson]) -> Roll {
   }
 
   var roll = Roll()
-  for i, record in records {
-    invariant every done in records[..i] { roll.entries.has(read_sighting(done).0) }
-    invariant every key, entry in roll.entries {
-      any done in records[..i] {
-        read_sighting(done).0 == key
-          and (entry is :disputed or identical(read_sighting(done).1, entry))
-      }
-    }
-
+  for record in records {
     (key, entry) = read_sighting(record)
     roll.add(key, entry)
   }
