@@ -308,8 +308,8 @@ test "a call that hangs is tried four times, for 10s each" {
     expect run_command("r1").exit_code == 4
     expect since.outgoing_calls("GET /rig").size == 4
 
-    // The pauses between the tries are random, and add up to a few seconds at most.
-    expect 40s <= Clock.now() - start < 44s
+    // The pauses between the tries are random, and add up to less than a second.
+    expect 40s <= Clock.now() - start < 41s
   })
 }
 
