@@ -9,6 +9,11 @@ test "degrees wrap into one turn" {
   expect from_degrees(each(F64.infinity(), F64.nan())) is none
 }
 
+test "every finite number of degrees is an angle" (bits: u64) {
+  number = F64.from_bits(bits)
+  expect (from_degrees(number) is not none) == number.is_finite()
+}
+
 test "a turn through zero goes the short way in both directions" {
   expect between(degrees(350), degrees(10), 1, 2) == 0
   expect between(degrees(350), degrees(10), 3, 4) == degrees(5)

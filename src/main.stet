@@ -124,6 +124,8 @@ fn main() -> u8 {
     }
   }
 
+  // A good command line always leads to a report, or to an exit code that says there's none.
+  claim cli.read<Options> called
   claim if result is not 2 | 4 {
     after cli.read<Options>(_, _, _, _, _) returned _ { survey returned _ }
   }
