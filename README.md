@@ -46,19 +46,55 @@ an `explanation`. Here are two, shortened:
 A run is held in memory: a million sightings over eight hours at 100 Hz took 1.4 GB.
 
 ## What's proved
-These are about the records as they were read from the servers.
+The proofs start from the records as they were decoded from the servers' answers.
 
-- Each sighting gets exactly one verdict.
+**Every sighting appears once**
+- Every record in the list of sightings gets an entry under its id. A later record never replaces
+  an earlier one: if they're read differently, the id is disputed.
+- Unless the exit code is 2, 4 or 5, or help was asked for, standard output is exactly one line for
+  each entry, in order.
+- That line has the sighting's id, and either its position or a reason and any link that broke.
+- The exit code is then 0 only if all were placed, 3 if a rejection blames a server, and otherwise 1.
+
+**A placed sighting**
+- It went through every link of an unbroken chain from its own frame to the map.
 - Among a link's fetched samples, a pose comes from one at that very instant or from the two around
-  it, and never from two with a long gap or a reset between them. Two good ones are never refused.
+  it, and never from two with a long gap or a reset between them. Samples keep the times and epochs
+  that the server gave, and the limit on gaps is the command line's.
 - An interpolated angle is on the short arc, and as far along it as the time is.
 - A calibration is used only if it had begun, hadn't expired and hadn't been replaced at the
-  sighting's instant. If a frame's history has such a one, with no rival, it's found.
-- A placed sighting went through every link of an unbroken chain from its own frame to the map.
+  sighting's instant.
+
+**A rejected sighting**
+- The link that it names is on its own chain, and the fault is true of that link's fetched records
+  at that instant.
+- A sighting with a good chain is placed, unless its position overflows. Good samples and a valid
+  calibration with no rival are never refused.
+
+**Fetching**
+- Every frame that a chain can reach has been looked up, and every instant at which a chain needs
+  motion has a request's answer or failure. Placing never panics, and following a chain always ends.
+- A list is used only if none of its calls failed, each had status 200, and one said that it was the
+  last page. A request for motion or calibrations that failed is kept as a failure, and not as an
+  empty list.
 
 ## What's only tested
-- Fetching and reading the right records, looking up a link's samples among them, and printing the
-  report, also while the servers fail.
-- The floating-point arithmetic of shifts and turns, and converting degrees. Whole runs are
-  compared with a plain model, and with a made-up robot whose true answer is known.
-- That a sighting with a good chain is placed, and that a rejection names the right link and reason.
+- That each request asks for the right run, frame and times, that its pages are joined whole, and
+  that answers to calls made at once are matched with their questions.
+- Retries, time limits and outages, under simulated faults. A run that's killed isn't checked.
+- Decoding the servers' JSON, including which sightings are unreadable, and reading the command
+  line, including the default of 500ms.
+- The floating-point arithmetic of shifts, turns and rounding, and converting degrees. The proofs
+  call the same functions as the program does.
+- The word that's printed for each fault, the explanations, a line's `label`, `at`, `frame` and
+  `chain`, and the counts on standard error.
+- Which link and fault is named when there are several.
+
+Random runs are compared with a plain model (src/model.tests) on positions, chains, broken links,
+reasons, counts and exit codes. test/one_hour.py runs the built program on a made-up robot whose true
+answer is known.
+
+## What's checked as it runs
+Coordinates and angles have to be finite, and ids, sighted frames and calibrations' parents can't be
+empty, or their record is unreadable. Converting a finite angle is checked on every call, and would
+panic if it failed.
