@@ -49,8 +49,8 @@ A run is held in memory: a million sightings over eight hours at 100 Hz took 1.4
 The proofs start from the records as they were decoded from the servers' answers.
 
 **Every sighting appears once**
-- Every record in the list of sightings gets an entry under its id. A later record never replaces
-  an earlier one: if they're read differently, the id is disputed.
+- Every record in the list of sightings gets an entry. A later record never replaces an earlier one:
+  an id is disputed if its records are read differently, and only then.
 - Unless the exit code is 2, 4 or 5, or help was asked for, standard output is exactly one line for
   each entry, in order.
 - That line has the sighting's id, and either its position or a reason and any link that broke.
@@ -80,7 +80,7 @@ The proofs start from the records as they were decoded from the servers' answers
 
 ## What's only tested
 - That each request asks for the right run, frame and times, that its pages are joined whole, and
-  that answers to calls made at once are matched with their questions.
+  that each answer is matched with its question and filed under its own frame.
 - Retries, time limits and outages, under simulated faults. A run that's killed isn't checked.
 - Decoding the servers' JSON, including which sightings are unreadable, and reading the command
   line, including the default of 500ms.

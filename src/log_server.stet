@@ -38,6 +38,24 @@ fn roll_of(records: [RawJson]) -> Roll {
     }
   }
 
+  // An entry is disputed if its records differ, and only then.
+  claim every record in records {
+    (key, entry) = read_sighting(record)
+    result.entries[key] is :disputed
+      or result.entries[key] == entry
+      or identical(result.entries[key], entry)
+  }
+
+  claim every key, entry in result.entries {
+    if entry is :disputed {
+      any first in records, second in records {
+        read_sighting(first).0 == key
+          and read_sighting(second).0 == key
+          and read_sighting(first).1 != read_sighting(second).1
+      }
+    }
+  }
+
   var roll = Roll()
   for record in records {
     (key, entry) = read_sighting(record)
