@@ -21,7 +21,11 @@ pub data Records {
   sightings: List<Seen> = [],
   samples: List<(Text, Sampled)> = [],
   mounts: List<(Text, Measured)> = [],
+  rewrite: Rewrite? = none,
 }
+
+// A change to the text of one route's answers, for what a typed record can't hold.
+pub data Rewrite { route: Text, original: Text, replacement: Text }
 
 pub shared type Lab { records: Records = Records {} }
 
@@ -31,11 +35,17 @@ pub fn Lab.load(edit self, take records: Records) { @records = records }
 
 pub Lab is Peers {
   fn respond(edit self, request: PeerRequest) -> FakeResponse {
-    if request.peer == "log" {
+    var response = if request.peer == "log" {
       log_answer(@records, request)
     } else {
       calibration_answer(@records, request)
     }
+
+    if @records.rewrite is some(rewrite) and request.route[1] == rewrite.route {
+      response.body = response.body.replace(rewrite.original, rewrite.replacement)
+    }
+
+    response
   }
 }
 

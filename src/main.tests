@@ -4,7 +4,7 @@ import server/scenarios {
   Behavior, CommandResult, Peers, checkpoint, peer_address, run_command, set_peer,
   set_peer_behavior,
 }
-import ./fake_lab { Lab, Measured, Records, Sampled, Seen }
+import ./fake_lab { Lab, Measured, Records, Rewrite, Sampled, Seen }
 import ./model { Expected, Used }
 
 with scenarios
@@ -155,6 +155,28 @@ test "a bad or disputed record has its line, and counts as rejected" {
     expect gist(result) == ["b {reason}", "a 2 0"]
     expect result.exit_code == 1 and result.stderr == "sightmap: 1 placed, 1 rejected\n"
   })
+}
+
+test "a frame whose name has half a surrogate pair isn't taken for another" {
+  (route, lines) = each<(Text, List<Text>)>(
+    ("sightings", ["a unreadable_sighting", "b 103 0", "c 102 0"]),
+    ("mounts", ["a 12 0", "b calibration_unavailable lidar", "c 102 0"]),
+  )
+  records = Records {
+    sightings: [ahead("a", 0, "shelf"), ahead("b", 0, "lidar"), ahead("c", 0, "shelf\u{fffd}")],
+    mounts: [
+      mounted("lidar", if route == "mounts" { "wall" } else { "shelf\u{fffd}" }, 0, 1.0),
+      mounted("shelf", "map", 0, 10.0),
+      mounted("shelf\u{fffd}", "map", 0, 100.0),
+    ],
+    rewrite: Rewrite {
+      route,
+      original: if route == "mounts" { `"wall"` } else { `"shelf"` },
+      replacement: `"shelf\ud800"`,
+    },
+  }
+
+  in_lab(records, () => { expect gist(run_command("r1")) == lines })
 }
 
 test "a run with no sightings has an empty report" {
