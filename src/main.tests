@@ -179,6 +179,25 @@ test "a frame whose name has half a surrogate pair isn't taken for another" {
   in_lab(records, () => { expect gist(run_command("r1")) == lines })
 }
 
+// The exit code and each line's reason, when the route's answers have that JSON in place of a name.
+fn outcome_with(route: Str, name: Str, replacement: Str) -> (Int, List<Text?>) {
+  rewrite = Rewrite { route, original: json.quote(name), replacement }
+  Peers.load(Records { ..drive([ahead("a", 100), ahead("b", 100, "base")]), rewrite })
+  result = run_command("r1")
+  (result.exit_code, result.stdout.lines().map(line => json.parse(line).at("reason").opt_text()))
+}
+
+test "wherever a server sends a name, one with half a surrogate pair fares as one that isn't text" {
+  route = each("rig", "sightings", "motion", "mounts")
+
+  // These are all of the drive's names, and the first cursor of its motion.
+  name = each("rover", "camera", "mast", "base", "map", "a", "m1", "2")
+  damaged = each("\"{name}\\ud83d\"", "\"\\ude00{name}\"")
+  in_lab(Records {}, () => {
+    expect outcome_with(route, name, damaged) == outcome_with(route, name, "7")
+  })
+}
+
 test "a run with no sightings has an empty report" {
   in_lab(drive([]), () => {
     result = run_command("r1")
