@@ -32,7 +32,9 @@ SPEC.md is a brief, so these were decided here. The owner may want them otherwis
   calibration, a conflict comes before an expiry.
 - A record that's repeated exactly counts once, whether it's a sighting, a sample or a calibration.
 - A sighting whose id is missing, empty or not text is rejected, with its whole `record` in place
-  of `id`. An id with half a surrogate pair isn't text.
+  of `id`.
+- An id, a cursor, or a robot's or a frame's name isn't text if it has half a surrogate pair, so the
+  record, page or rig that it's in is unreadable. In a label, the half becomes U+FFFD.
 - One unreadable calibration makes its frame's whole history unavailable. One unreadable sample
   does that to its request, which serves sightings up to 60 times `--max-gap` apart.
 - A call is tried up to four times, for 10 s each, and up to eight run at once. When a batch of eight

@@ -27,8 +27,8 @@ pub fn CalibrationServer.history(self, robot: Str, frame: Str) -> List<Mount> {
 
   records = service.get_list<MountRecord>(@api, "/mounts?robot={robot}&frame={frame}")
   records.map(record => Mount {
-    id: record.id,
-    parent: record.parent,
+    id: record.id.value,
+    parent: record.parent.value,
     pose: wire.to_pose(record.x, record.y, record.degrees),
     valid_from: record.valid_from,
     valid_until: record.valid_until,
@@ -36,8 +36,8 @@ pub fn CalibrationServer.history(self, robot: Str, frame: Str) -> List<Mount> {
 }
 
 spec fn MountRecord.gives(self, mount: Mount) -> Bool {
-  mount.id == @id
-    and mount.parent == @parent
+  mount.id == @id.value
+    and mount.parent == @parent.value
     and mount.valid_from == @valid_from
     and mount.valid_until == @valid_until
     and wire.is_pose(mount.pose, @x, @y, @degrees)

@@ -5,19 +5,23 @@ import ./motion { Sample, Track }
 import ./pose { Point }
 import ./service
 import ./sightings { Entry, Key, Roll, Sighting }
-import ./wire { Finite, Name }
+import ./wire { Exact, Finite, Name }
 
 // One run's log.
 pub data LogServer { api: web.Client, run: Text }
 
 // `moving` has the parent of each frame that moves.
-pub data Setup is Json { robot: Name, moving: Map<Text, Text> }
+pub data Setup { robot: Text, moving: Map<Text, Text> }
 
+data RigRecord is Json { robot: Name, moving: Exact<Map<Text, Text>> }
 data IdRecord is Json { id: Name }
 data SightingRecord is Json { at: Moment, frame: Name, x: Finite, y: Finite, label: Text? }
 data SampleRecord is Json { at: Moment, x: Finite, y: Finite, degrees: Finite, epoch: Int }
 
-pub fn LogServer.setup(self) -> Setup { service.get<Setup>(@api, "/rig?run={@run}") }
+pub fn LogServer.setup(self) -> Setup {
+  record = service.get<RigRecord>(@api, "/rig?run={@run}")
+  Setup { robot: record.robot.value, moving: record.moving.value }
+}
 
 pub fn LogServer.sightings(self) -> Roll {
   claim if succeeds {
@@ -66,18 +70,11 @@ fn roll_of(records: [RawJson]) -> Roll {
 }
 
 fn read_sighting(record: RawJson) -> (Key, Entry) {
-  id = read_id(record) catch e { return (:record(record.text()), :unreadable("{e}")) }
+  named = record.decode<IdRecord>() catch e { return (:record(record.text()), :unreadable("{e}")) }
+  id = named.id.value
   seen = record.decode<SightingRecord>() catch e { return (:id(id), :unreadable("{e}")) }
   point = Point { x: seen.x, y: seen.y }
-  (:id(id), :seen(Sighting { at: seen.at, frame: seen.frame, point, label: seen.label }))
-}
-
-// The lenient reader turns half a surrogate pair into U+FFFD, which would make two ids into one.
-fn read_id(record: RawJson) -> Name {
-  named = record.decode<IdRecord>()
-  if not named.id.contains("\u{fffd}") { return named.id }
-
-  json.decode_strict<IdRecord>(record.text(), ignores_unknown_names: true).id
+  (:id(id), :seen(Sighting { at: seen.at, frame: seen.frame.value, point, label: seen.label }))
 }
 
 // One bad sample fails the call. Skipping it would have its neighbours taken for the nearest.

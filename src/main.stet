@@ -12,12 +12,13 @@ import ./motion { MaxGap }
 import ./placing { Verdict }
 import ./report
 import ./service
-import ./wire { Name }
+
+type RunName = Text where not it.is_empty(), "can't be empty"
 
 // Places a run's sightings on the floor map, and prints a line of JSON for each. LOG_URL and
 // CALIBRATION_URL say where the servers are.
 data Options {
-  run: Name,                // the run's name on the log server
+  run: RunName,             // the run's name on the log server
   max_gap: MaxGap = 500ms,  // the longest time between two samples to interpolate across
 }
 

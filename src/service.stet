@@ -2,6 +2,7 @@
 import json { Json }
 import tasks
 import web
+import ./wire { Exact }
 
 const calls_at_once = 8
 
@@ -42,7 +43,7 @@ pub fn get<T: Json + Owned>(api: web.Client, path: Url) -> T {
   json.decode<T>(response.body) catch e { fail Failure { why: "the answer can't be read: {e}" } }
 }
 
-data Page<T> { items: List<T>, next: Text? }
+data Page<T> { items: List<T>, next: Exact<Text?> = Exact { value: none } }
 Page<T: Json> is Json
 
 // Returns the whole list or fails, since a list with a page missing could hide a reset or a newer
@@ -50,14 +51,14 @@ Page<T: Json> is Json
 pub fn get_list<T: Json + Owned>(api: web.Client, path: Url) -> List<T> {
   claim if succeeds { get never failed }
   claim if succeeds {
-    any get<Page<T>>(_, _) returned page { page.next is none }
+    any get<Page<T>>(_, _) returned page { page.next.value is none }
   }
 
   var items = List<T>(), cursors = Set<Text>()
   var page = get<Page<T>>(api, path)
   loop {
     items.append(take page.items)
-    cursor = page.next else return items
+    cursor = page.next.value else return items
     if cursors.has(cursor) { fail Failure { why: "the server's pages go in a circle" } }
 
     cursors.add(cursor)

@@ -1,8 +1,23 @@
 // Values that both servers send.
+import json { Json, RawJson }
 import ./angle
 import ./pose { Pose }
 
-pub type Name = Text where not it.is_empty(), "can't be empty"
+// The JSON reader turns half a surrogate pair into U+FFFD, which suits a label, but would make two
+// names into one. So any text that's compared, or sent back to a server, is read as an Exact.
+pub data Exact<T> { value: T }
+
+pub Exact<T: Json + Owned> is StandIn {
+  rejection = "has the wrong form, or half a surrogate pair"
+
+  fn stand_in(self) -> RawJson { json.encode_raw(@value) }
+
+  fn from_stand_in(take raw: RawJson) -> Exact<T>? {
+    Exact { value: json.decode_strict<T>(raw.text()) catch _ { return none } }
+  }
+}
+
+pub type Name = Exact<Text> where not it.value.is_empty(), "can't be empty"
 
 // The JSON reader takes "NaN" and "Infinity" for floats.
 pub type Finite = F64 where it.is_finite(), "has to be finite"
