@@ -98,6 +98,12 @@ test "--max-gap bridges a longer gap, but never a reset" {
   })
 }
 
+test "a --max-gap of thousands of years bridges any gap" {
+  in_lab(drive([ahead("c", 2500)]), () => {
+    expect gist(run_command("r1 --max-gap 99999999h")) == ["c 10 5.25"]
+  })
+}
+
 fn still(at: Moment) -> (Text, Sampled) { ("base", Sampled { at, x: 0.0, y: 0.0, degrees: 0.0 }) }
 
 test "without --max-gap, 500ms is bridged and a microsecond more isn't" {
