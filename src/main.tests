@@ -1,5 +1,6 @@
 // These tests run the real main against fakes of the two servers.
 import json { Json }
+import time
 import server/scenarios {
   Behavior, CommandResult, Peers, checkpoint, peer_address, run_command, set_peer,
   set_peer_behavior,
@@ -113,6 +114,46 @@ test "without --max-gap, 500ms is bridged and a microsecond more isn't" {
   }
 
   in_lab(records, () => { expect gist(run_command("r1")) == ["a 2 0", "b gap base"] })
+}
+
+// The fake log server panics at a time that isn't RFC 3339.
+test "whatever a sighting's time and the limit on gaps, times are sent and printed as RFC 3339" {
+  written = each(
+    "0000-01-01T00:00:00+00:01",
+    "0000-01-01T00:00:00Z",
+    "0001-01-01T00:00:00Z",
+    "2027-01-05T10:00:00-08:00",
+    "9999-12-31T23:59:59.999999Z",
+    "9999-12-31T23:59:59-00:01",
+  )
+  max_gap = each(1us, 500ms, 10_000h, 99_999_999h)
+
+  // This is none if the offset takes the time out of the years 0000 to 9999.
+  at = time.parse(written)
+  records = Records {
+    sightings: [ahead("a", 0, "base")],
+    samples: [still(at else ms(0))],
+    rewrite: Rewrite { route: "sightings", original: "{ms(0)}", replacement: written },
+  }
+
+  in_lab(records, () => {
+    result = run_command("r1 --max-gap {max_gap}")
+    expect gist(result) == [if at is none { "a unreadable_sighting" } else { "a 2 0" }]
+    expect json.parse(result.stdout).at("at").opt_text() == at.map(known => time.format(known))
+  })
+}
+
+test "a calibration may be dated beyond the years 0000 to 9999, as servers mark no limit" {
+  rewrite = Rewrite {
+    route: "mounts",
+    original: "\"{ms(0)}\"",
+    replacement: `"0000-01-01T00:00:00+01:00","valid_until":"9999-12-31T23:59:59-08:00"`,
+  }
+
+  mounts = [mounted("lidar", "map", 0, 1.0)]
+  in_lab(Records { sightings: [ahead("a", 0, "lidar")], mounts, rewrite }, () => {
+    expect gist(run_command("r1")) == ["a 3 0"]
+  })
 }
 
 fn mounted(frame: Str, parent: Str, from_ms: Int, x: F64) -> (Text, Measured) {
