@@ -35,6 +35,8 @@ SPEC.md is a brief, so these were decided here. The owner may want them otherwis
   of `id`.
 - An id, a cursor, or a robot's or a frame's name isn't text if it has half a surrogate pair, so the
   record, page or rig that it's in is unreadable. In a label, the half becomes U+FFFD.
+- A sighting is unreadable if its time, in UTC, is outside the years 0000 to 9999. Motion is only
+  asked for within those years.
 - One unreadable calibration makes its frame's whole history unavailable. One unreadable sample
   does that to its request, which serves sightings up to 60 times `--max-gap` apart.
 - A call is tried up to four times, for 10 s each, and up to eight run at once. When a batch of eight

@@ -1,11 +1,19 @@
 // The server that has each run's sightings and sampled motion. API.md describes it.
 import json { Json, RawJson }
+import time
 import web
 import ./motion { Sample, Track }
 import ./pose { Point }
 import ./service
 import ./sightings { Entry, Key, Roll, Sighting }
 import ./wire { Exact, Finite, Name }
+
+// These are the first and last times that RFC 3339 can write in UTC. An offset or a long gap can
+// reach beyond them.
+const earliest = Moment.from_ms(time.min_millis)
+const latest = Moment.from_ms(time.max_millis) + 999us
+
+type Writable = Moment where earliest <= it <= latest, "has to be in the years 0000 to 9999"
 
 // One run's log.
 pub data LogServer { api: web.Client, run: Text }
@@ -15,7 +23,7 @@ pub data Setup { robot: Text, moving: Map<Text, Text> }
 
 data RigRecord is Json { robot: Name, moving: Exact<Map<Text, Text>> }
 data IdRecord is Json { id: Name }
-data SightingRecord is Json { at: Moment, frame: Name, x: Finite, y: Finite, label: Text? }
+data SightingRecord is Json { at: Writable, frame: Name, x: Finite, y: Finite, label: Text? }
 data SampleRecord is Json { at: Moment, x: Finite, y: Finite, degrees: Finite, epoch: Int }
 
 pub fn LogServer.setup(self) -> Setup {
@@ -92,14 +100,17 @@ pub fn LogServer.motion(self, frame: Str, start: Moment, end: Moment) -> Track {
     }
   }
 
+  (from, to) = (nearest_writable(start), nearest_writable(end))
   records =
-    service.get_list<SampleRecord>(@api, "/motion?run={@run}&frame={frame}&from={start}&to={end}")
+    service.get_list<SampleRecord>(@api, "/motion?run={@run}&frame={frame}&from={from}&to={to}")
   Track(records.map(record => Sample {
     at: record.at,
     pose: wire.to_pose(record.x, record.y, record.degrees),
     epoch: record.epoch,
   }))
 }
+
+fn nearest_writable(at: Moment) -> Writable { min(max(at, earliest), latest) }
 
 spec fn SampleRecord.gives(self, sample: Sample) -> Bool {
   sample.at == @at and sample.epoch == @epoch and wire.is_pose(sample.pose, @x, @y, @degrees)
