@@ -410,6 +410,17 @@ test "a log server that hangs isn't waited on for every window" {
   })
 }
 
+test "a sighting whose motion was never asked for says so" {
+  in_lab(drive(List.filled_by(17, i => ahead("s{i}", i * 10_000, "base"))), () => {
+    set_peer_behavior("log", Behavior { path: "/motion", response: :status(504) })
+    lines = run_command("r1").stdout.lines()
+    expect lines.map(line => json.parse(line).at("explanation").text()) == List.filled_by(17, i => {
+      skipped = if i < 8 { "" } else { "it wasn't asked for, since the last 8 calls failed: " }
+      "base -> map: its motion couldn't be fetched: {skipped}the server answered with status 504"
+    })
+  })
+}
+
 test "whatever fails, each sighting has its true line or one that blames a server" {
   in_lab(drive([ahead("a", 100), ahead("b", 2100), ahead("c", 3900), ahead("d", 1100)]), () => {
     truth: List<Text> = ["a 10 2.6", "b reset base", "c 10 6.65", "d 10 3.85"]
