@@ -42,3 +42,31 @@ test "after a batch of outages, the rest fail unasked" {
   answers = ask_each(List.filled_by(50, i => i), number => doubled_up_to_20(number, true))
   expect answers[20] == :got(40) and answers[21..].all(each => each is :failed(_))
 }
+
+type Fate = answered | refused | outage
+type Streak = Int where 1 <= it <= 20
+
+fn meet(number: Int, fate: Fate) -> Int {
+  if fate is :answered { return number }
+  fail Failure { why: "no {number}", is_outage: fate is :outage }
+}
+
+test "each question has its own answer, or says that it wasn't asked" (
+  streaks: List<(Fate, Streak)>,
+) {
+  fates = streaks.flat_map(((fate, count)) => List.filled(count, fate))
+  answers = ask_each(List.filled_by(fates.size, i => i), i => meet(i, fates[i]))
+
+  var is_given_up = false
+  for i, fate in fates {
+    if i > 0 and i % 8 == 0 and fates[i - 8..i].all(each => each is :outage) { is_given_up = true }
+
+    if is_given_up {
+      expect answers[i] is :failed(failure) and failure.why.starts_with("it wasn't asked for")
+    } else if fate is :answered {
+      expect answers[i] == :got(i)
+    } else {
+      expect answers[i] is :failed(failure) and failure.why == "no {i}"
+    }
+  }
+}
