@@ -41,5 +41,5 @@ SPEC.md is a brief, so these were decided here. The owner may want them otherwis
   does that to its request, which serves sightings up to 60 times `--max-gap` apart.
 - A call is tried up to four times, for 10 s each, and up to eight run at once. When a batch of eight
   all find the server down or busy, the rest of that frame's motion, or of that round of
-  calibrations, is reported as unavailable without being asked for.
+  calibrations, is reported as unavailable without being asked for, and the explanation says so.
 - Angles are rounded to a millionth of a degree, and map positions to a micrometre.

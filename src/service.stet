@@ -77,10 +77,12 @@ pub fn ask_each<Q, T: Owned>(
 
   var answers = List<Answer<T>>()
   while answers.size < questions.size {
-    batch = questions[answers.size..].first_items(calls_at_once)
+    unasked = questions[answers.size..]
     if outage(answers.last_items(calls_at_once)) is some(failure) {
-      answers.append(batch.map(_ => Answer<T>.failed(failure)))
+      why = "it wasn't asked for, since the last {calls_at_once} calls failed: {failure.why}"
+      answers.append(unasked.map(_ => Answer<T>.failed(Failure { ..failure, why })))
     } else {
+      batch = unasked.first_items(calls_at_once)
       answers.append(tasks.map(batch, question => answer(() => ask(question))))
     }
   }
