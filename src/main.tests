@@ -327,6 +327,15 @@ test "without the whole list of sightings there's no report" {
   })
 }
 
+test "the message for a run that can't be read names the field plainly" {
+  in_lab(drive([]), () => {
+    set_peer_behavior("log", Behavior { path: "/rig", body: `{"robot":"rover"}` })
+    expect run_command("r1").stderr
+      == "sightmap: can't read run r1 from the log server: "
+        + "the answer can't be read: \"moving\": is needed\n"
+  })
+}
+
 test "a failing calibration server costs only the sightings on fixed frames" {
   in_lab(drive([ahead("a", 100), ahead("b", 100, "base")]), () => {
     set_peer("calibration", each(:down, :stall, :status(404), :status(500)))
