@@ -5,6 +5,7 @@ import cli
 import error
 import io
 import settings
+import system
 import ./calibration_server { CalibrationServer }
 import ./gather
 import ./log_server { LogServer }
@@ -141,9 +142,10 @@ fn main() -> u8 {
   }
 
   verdicts = survey(log, calibrations, options.max_gap) catch failure {
+    why = system.unquoted_line(failure.why)
     return io.report(
       Exit.no_report.code,
-      "sightmap: can't read run {options.run} from the log server: {failure.why}",
+      "sightmap: can't read run {options.run} from the log server: {why}",
     )
   }
 
