@@ -81,6 +81,15 @@ pub fn Track.read(self, at: Moment, max_gap: MaxGap) -> Reading {
     }
   }
 
+  // No sample is used if the log has a different one for the same time.
+  claim every sample in @samples {
+    if sample.at == at and not @is_undisputed(sample) { fails }
+  }
+
+  claim every start in @samples, end in @samples {
+    if @are_around(start, end, at) and not (@is_undisputed(start) and @is_undisputed(end)) { fails }
+  }
+
   // Good samples are never refused.
   claim every start in @samples, end in @samples {
     if @are_around(start, end, at)
@@ -141,6 +150,13 @@ fn interpolate(start: Sample, end: Sample, at: Moment, max_gap: Duration) -> Pos
 
 fn pose_between(start: Sample, end: Sample, at: Moment) -> Pose? {
   require start.at < at < end.at
+
+  // It has turned toward the later sample, by the short way.
+  claim if result is some(found) {
+    angle.distance(start.pose.heading, found.heading)
+        + angle.distance(found.heading, end.pose.heading)
+      == angle.distance(start.pose.heading, end.pose.heading)
+  }
 
   // It has turned by the same share as the time has passed.
   claim if result is some(found) {
