@@ -91,7 +91,16 @@ fn look_up(edit found: Rig, server: CalibrationServer, setup: Setup, frames: [Te
   }
 
   fixed = frames.filter(frame => not setup.moving.has(frame))
-  answers = service.ask_each(fixed, frame => server.history(setup.robot, frame))
+  answers = service.ask_each(fixed, frame => {
+    claim if succeeds {
+      any CalibrationServer.history(_, robot, asked) returned history {
+        robot == setup.robot and asked == frame and identical(result, history)
+      }
+    }
+
+    server.history(setup.robot, frame)
+  })
+
   spec with_moving = found
   spec given = answers
   for i, answer in take answers {
@@ -167,6 +176,12 @@ fn motion(server: LogServer, frame: Str, times: [Moment], max_gap: MaxGap) -> Li
 
   wanted = windows.around(times, max_gap)
   answers = service.ask_each(wanted, window => {
+    claim if succeeds {
+      any LogServer.motion(_, asked, first, last) returned track {
+        asked == frame and (first, last) == window.reach(max_gap) and identical(result, track)
+      }
+    }
+
     (start, end) = window.reach(max_gap)
     server.motion(frame, start, end)
   })
