@@ -7,10 +7,20 @@ SPEC.md is a brief, so these were decided here. The owner may want them otherwis
    and degrees, with no sign-in.
 2. **How long is a long gap?** More than 500 ms between two samples, unless `--max-gap` says otherwise.
 3. **How does the log mark a reset?** Each sample has an `epoch`, which changes at every reset.
-   Unlike a flag on one sample, that survives a lost sample. Poses after a reset are trusted.
+   Unlike a flag on one sample, that survives a lost sample. Poses after a reset are trusted, so if
+   a reset zeroes the base and doesn't find it on the map again, later sightings are placed wrongly
+   with no warning. They could be rejected instead.
 4. **Does an older calibration come back when a newer one expires?** No. The part was moved in
    between, so the sighting is rejected.
 5. **Which way is short for exactly half a turn?** Neither, so the sighting is rejected.
+6. **How soon is a server given up on?** After one batch of eight calls finds it down or busy, which
+   can take under a second. So a short restart costs the rest of that frame's sightings, and if the
+   same batch fails every time, no rerun reaches them. Waiting longer, or going on, would be slower
+   when the server really is down.
+7. **Can a list be endless?** Pages are followed for as long as their cursors are new, so a server
+   that always gives another keeps the program running. A limit could refuse a very long run.
+8. **Should a page that isn't JSON be salvaged?** It isn't. One bare `NaN`, as Python writes, or one
+   byte that isn't UTF-8 in the list of sightings means that there's no report.
 
 ## Rules that always hold
 1. Every sighting appears exactly once, either placed or rejected.
@@ -39,7 +49,8 @@ SPEC.md is a brief, so these were decided here. The owner may want them otherwis
   asked for within those years.
 - One unreadable calibration makes its frame's whole history unavailable. One unreadable sample
   does that to its request, which serves sightings up to 60 times `--max-gap` apart.
-- A call is tried up to four times, for 10 s each, and up to eight run at once. When a batch of eight
-  all find the server down or busy, the rest of that frame's motion, or of that round of
-  calibrations, is reported as unavailable without being asked for, and the explanation says so.
+- A call is tried up to four times, for 10 s each, and up to eight run at once. Retries are rationed
+  once a server has failed many calls for 10 to 20 s.
+- When a batch of eight all find the server down or busy, the rest of that frame's motion, or of that
+  round of calibrations, is reported as unavailable, and explained as not having been asked for.
 - Angles are rounded to a millionth of a degree, and map positions to a micrometre.

@@ -43,7 +43,12 @@ an `explanation`. Here are two, shortened:
 | 4 | The run's rig or its list of sightings couldn't be read, so there's no report |
 | 5 | The report couldn't all be written |
 
-A run is held in memory: a million sightings over eight hours at 100 Hz took 1.4 GB.
+A signal or a closed pipe ends it with the shell's usual code, such as 141, and may cut the report
+short.
+
+A run is held in memory: a million sightings over eight hours at 100 Hz took 1.4 GB. Each sighting
+searches its frames' whole histories: 200,000 took 1 s with 1,000 calibrations of one frame, and 9 s
+with 10,000.
 
 ## What's proved
 The proofs start from the records as they were decoded from the servers' answers.
@@ -51,7 +56,7 @@ The proofs start from the records as they were decoded from the servers' answers
 **Every sighting appears once**
 - Every record in the list of sightings gets an entry. A later record never replaces an earlier one:
   an id is disputed if its records are read differently, and only then.
-- Unless the exit code is 2, 4 or 5, or help was asked for, standard output is exactly one line for
+- If the exit code is 0, 1 or 3, and help wasn't asked for, standard output is exactly one line for
   each entry, in order.
 - That line has the sighting's id, and either its position or a reason and any link that broke.
 - The exit code is then 0 only if all were placed, 3 if a rejection blames a server, and otherwise 1.
@@ -61,6 +66,7 @@ The proofs start from the records as they were decoded from the servers' answers
 - Among a link's fetched samples, a pose comes from one at that very instant or from the two around
   it, and never from two with a long gap or a reset between them. Samples keep the times and epochs
   that the server gave, and the limit on gaps is the command line's.
+- A sample isn't used if a different one has the same time.
 - An interpolated angle is on the short arc, and as far along it as the time is.
 - A calibration is used only if it had begun, hadn't expired and hadn't been replaced at the
   sighting's instant.
@@ -80,10 +86,11 @@ The proofs start from the records as they were decoded from the servers' answers
 
 ## What's only tested
 - That each request asks for the right run, frame and times, that its pages are joined whole, and
-  that each answer is matched with its question and filed under its own frame.
+  that each answer or failure is matched with its question and filed under its own frame.
+- That the robot and the moving frames are those of the log's rig.
 - Retries, time limits and outages, under simulated faults. A run that's killed isn't checked.
-- Decoding the servers' JSON, including which sightings are unreadable, and reading the command
-  line, including the default of 500ms.
+- Decoding the servers' JSON, including which sightings are unreadable and that no two names are
+  read alike, and reading the command line, including the default of 500ms.
 - The floating-point arithmetic of shifts, turns and rounding, and converting degrees. The proofs
   call the same functions as the program does.
 - The word that's printed for each fault, the explanations, a line's `label`, `at`, `frame` and
@@ -96,5 +103,5 @@ answer is known.
 
 ## What's checked as it runs
 Coordinates and angles have to be finite, and ids, sighted frames and calibrations' parents can't be
-empty, or their record is unreadable. Converting a finite angle is checked on every call, and would
-panic if it failed.
+empty, or their record is unreadable. So is a sighting outside the years 0000 to 9999. Converting a
+finite angle is checked on every call, and would panic if it failed.
