@@ -22,19 +22,38 @@ pub data Records {
   samples: List<(Text, Sampled)> = [],
   mounts: List<(Text, Measured)> = [],
   rewrite: Rewrite? = none,
+  page_size: Int = 3,
+  troubles: List<Trouble> = [],
 }
 
 // A change to the text of one route's answers, for what a typed record can't hold.
 pub data Rewrite { route: Text, original: Text, replacement: Text }
 
-pub shared type Lab { records: Records = Records {} }
+// The calls in its scope get this response in place of their answer.
+pub data Trouble { scope: Scope, response: FakeResponse }
+
+pub type Scope =
+  // Every request for motion that touches these times.
+  | stretch(start: Moment, end: Moment)
+  // Every call to a server for some time, once it has answered this many.
+  | spell(peer: Text, earlier_calls: Size, length: Duration)
+
+pub shared type Lab { records: Records = Records {}, pub calls: List<PeerRequest> = [] }
 
 pub fn Lab.new() -> Lab { Lab {} }
 
-pub fn Lab.load(edit self, take records: Records) { @records = records }
+pub fn Lab.load(edit self, take records: Records) {
+  @records = records
+  @calls.clear()
+}
 
 pub Lab is Peers {
   fn respond(edit self, request: PeerRequest) -> FakeResponse {
+    @calls.push(request)
+    for trouble in @records.troubles {
+      if @is_in(trouble.scope, request) { return trouble.response }
+    }
+
     var response = if request.peer == "log" {
       log_answer(@records, request)
     } else {
@@ -49,6 +68,21 @@ pub Lab is Peers {
   }
 }
 
+fn Lab.is_in(self, scope: Scope, request: PeerRequest) -> Bool {
+  match scope {
+    :stretch(start, end) => request.route[1] == "motion"
+      and time_in(request, "from") <= end
+      and start <= time_in(request, "to")
+    :spell(peer, earlier_calls, length) => request.peer == peer
+      and @calls.filter(call => call.peer == peer).get(earlier_calls) is some(first)
+      and request.at - first.at <= length
+  }
+}
+
+fn time_in(request: PeerRequest, name: Str) -> Moment {
+  time.parse(request.query[name]) else panic("from and to are times")
+}
+
 fn log_answer(records: Records, request: PeerRequest) -> FakeResponse {
   if request.query["run"] != "r1" { return FakeResponse { status: 404 } }
 
@@ -56,14 +90,15 @@ fn log_answer(records: Records, request: PeerRequest) -> FakeResponse {
     ["GET", "rig"] => FakeResponse {
       body: `{"robot":"rover","moving":{"camera":"mast","base":"map"}}`,
     }
-    ["GET", "sightings"] => page(records.sightings, request)
+    ["GET", "sightings"] => page(records.sightings, records.page_size, request)
     ["GET", "motion"] => {
-      start = time.parse(request.query["from"]) else panic("from is a time")
-      end = time.parse(request.query["to"]) else panic("to is a time")
-      page(
-        of_frame(records.samples, request.query["frame"]).filter(each => start <= each.at <= end),
-        request,
-      )
+      (start, end) = (time_in(request, "from"), time_in(request, "to"))
+      frame = request.query["frame"]
+      samples = records.samples.filter_map(((owner, sample)) => {
+        if start <= sample.at <= end and owner == frame { sample } else { none }
+      })
+
+      page(samples, records.page_size, request)
     }
     else => panic("the log server has no such route")
   }
@@ -71,17 +106,17 @@ fn log_answer(records: Records, request: PeerRequest) -> FakeResponse {
 
 fn calibration_answer(records: Records, request: PeerRequest) -> FakeResponse {
   expect request.route == ["GET", "mounts"] and request.query["robot"] == "rover"
-  page(of_frame(records.mounts, request.query["frame"]), request)
+  page(of_frame(records.mounts, request.query["frame"]), records.page_size, request)
 }
 
 pub fn of_frame<T: Copy + Owned>(records: [(Text, T)], frame: Str) -> List<T> {
   records.filter_map(((owner, record)) => if owner == frame { record } else { none })
 }
 
-// Pages are short, and each repeats the last item of the one before.
-fn page<T: Json>(items: [T], request: PeerRequest) -> FakeResponse {
+// Each page repeats the last item of the one before.
+fn page<T: Json>(items: [T], size: Int, request: PeerRequest) -> FakeResponse {
   start = (request.query.get("cursor") else "0").to_int() else panic("the cursor is one of ours")
-  next = if start + 3 < items.size { json.quote("{start + 2}") } else { "null" }
-  listed = items[start..].first_items(3).map(item => json.encode(item)).join(",")
+  next = if start + size < items.size { json.quote("{start + size - 1}") } else { "null" }
+  listed = items[start..].first_items(size).map(item => json.encode(item)).join(",")
   FakeResponse { body: "\{\"items\":[{listed}],\"next\":{next}}" }
 }

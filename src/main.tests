@@ -1,11 +1,12 @@
 // These tests run the real main against fakes of the two servers.
 import json { Json }
+import tasks
 import time
 import server/scenarios {
-  Behavior, CommandResult, Peers, checkpoint, peer_address, run_command, set_peer,
-  set_peer_behavior,
+  Behavior, CommandResult, FakeResponse, Peers, checkpoint, peer_address, run_command, set_peer,
+  set_peer_behavior, wait,
 }
-import ./fake_lab { Lab, Measured, Records, Rewrite, Sampled, Seen }
+import ./fake_lab { Lab, Measured, Records, Rewrite, Sampled, Seen, Trouble }
 import ./model { Expected, Used }
 
 with scenarios
@@ -458,5 +459,108 @@ test "whatever fails, each sighting has its true line or one that blames a serve
     }
 
     expect result.exit_code == if lines == truth { 1 } else { 3 }
+  })
+}
+
+// ## Bad stretches and outages
+
+// The base drives east for an hour, and is sampled every 100 ms. There's a sighting each second.
+fn the_hour(frame: Str = "base") -> Records {
+  Records {
+    sightings: List.filled_by(3600, i => ahead("s{i}", i * 1000 + 50, frame)),
+    samples: List.filled_by(36_001, i => {
+      ("base", Sampled { at: ms(i * 100), x: F64(i), y: 0.0, degrees: 0.0 })
+    }),
+    mounts: [mounted("cam", "base", 0, 0.5)],
+    page_size: 1000,
+  }
+}
+
+fn run_with(records: Records, troubles: [Trouble]) -> CommandResult {
+  Peers.load(Records { ..records, troubles: copy troubles })
+  run_command("r1")
+}
+
+fn is_unasked(line: Str) -> Bool { line.contains("wasn't asked for") }
+
+fn lacks_motion(line: Str) -> Bool {
+  json.parse(line).at("reason").opt_text() == "motion_unavailable"
+}
+
+test "ten bad minutes of the hour cost only their own sightings" {
+  set_time_limit(120s)
+  hour = the_hour()
+  in_lab(hour, () => {
+    healthy = run_command("r1").stdout.lines()
+    for status in [429, 502, 503, 504] {
+      bad = Trouble { scope: :stretch(ms(0) + 10m, ms(0) + 20m), response: FakeResponse { status } }
+      result = run_with(hour, [bad])
+      lines = result.stdout.lines()
+      expect result.exit_code == 3 and lines.size == 3600
+      for second, line in lines {
+        expect line == healthy[second]
+          or (9 * 60 <= second < 21 * 60 and lacks_motion(line) and not is_unasked(line))
+      }
+    }
+  })
+}
+
+test "a server that's busy for 5s costs none of the hour" {
+  set_time_limit(120s)
+  (peer, earlier_calls, frame) =
+    each<(Text, Size, Text)>(("log", 10, "base"), ("log", 0, "base"), ("calibration", 0, "cam"))
+  hour = the_hour(frame)
+  in_lab(hour, () => {
+    healthy = run_command("r1")
+    busy = Trouble {
+      scope: :spell(peer, earlier_calls, 5s),
+      response: FakeResponse { status: 503 },
+    }
+
+    result = run_with(hour, [busy])
+    expect result.exit_code == 0 and result == healthy
+  })
+}
+
+test "a server that refuses connections for 5s costs none of the hour" {
+  set_time_limit(120s)
+
+  // The log's answers take 100ms then, so after 550ms it has eight requests for motion in hand.
+  (peer, delay, frame) = each<(Text, Duration, Text)>(
+    ("log", 550ms, "base"),
+    ("log", 0s, "base"),
+    ("calibration", 0s, "cam"),
+  )
+  in_lab(the_hour(frame), () => {
+    healthy = run_command("r1")
+    set_peer(peer, if delay == 0s { :down } else { :slow(100ms) })
+    (result, _) = tasks.all(
+      () => run_command("r1"),
+      () => {
+        wait(delay)
+        set_peer(peer, :down, optional: true)
+        wait(5s)
+        set_peer(peer, :ok, optional: true)
+      },
+    )
+
+    expect result.exit_code == 0 and result.stdout == healthy.stdout
+  })
+}
+
+test "the hour is over within three minutes if its motion always hangs or is busy" {
+  hangs = each(true, false)
+  in_lab(the_hour(), () => {
+    set_peer_behavior("log", Behavior {
+      path: "/motion",
+      response: if hangs { :stall } else { :status(503) },
+    })
+
+    start = Clock.now()
+    result = run_command("r1")
+    lines = result.stdout.lines()
+    expect result.exit_code == 3 and Clock.now() - start < 3m
+    expect lines.size == 3600 and lines.all(lacks_motion)
+    if hangs { expect is_unasked(lines[3599]) }
   })
 }
