@@ -30,11 +30,13 @@ pub data Records {
 pub data Rewrite { route: Text, original: Text, replacement: Text }
 
 // The calls in its scope get this response in place of their answer.
-pub data Trouble { scope: Scope, response: FakeResponse }
+pub data Trouble { scope: Scope, response: FakeResponse, spares_first_page: Bool = false }
 
 pub type Scope =
   // Every request for motion that touches these times.
   | stretch(start: Moment, end: Moment)
+  // Every request for this frame's calibrations.
+  | history(frame: Text)
   // Every call to a server for some time, once it has answered this many.
   | spell(peer: Text, earlier_calls: Size, length: Duration)
 
@@ -51,6 +53,7 @@ pub Lab is Peers {
   fn respond(edit self, request: PeerRequest) -> FakeResponse {
     @calls.push(request)
     for trouble in @records.troubles {
+      if trouble.spares_first_page and not request.query.has("cursor") { continue }
       if @is_in(trouble.scope, request) { return trouble.response }
     }
 
@@ -73,6 +76,7 @@ fn Lab.is_in(self, scope: Scope, request: PeerRequest) -> Bool {
     :stretch(start, end) => request.route[1] == "motion"
       and time_in(request, "from") <= end
       and start <= time_in(request, "to")
+    :history(frame) => request.route[1] == "mounts" and request.query["frame"] == frame
     :spell(peer, earlier_calls, length) => request.peer == peer
       and @calls.filter(call => call.peer == peer).get(earlier_calls) is some(first)
       and request.at - first.at <= length

@@ -3,10 +3,10 @@ import json { Json }
 import tasks
 import time
 import server/scenarios {
-  Behavior, CommandResult, FakeResponse, Peers, checkpoint, peer_address, run_command, set_peer,
-  set_peer_behavior, wait,
+  Behavior, CommandResult, FakeResponse, PeerRequest, Peers, checkpoint, peer_address, run_command,
+  set_peer, set_peer_behavior, wait,
 }
-import ./fake_lab { Lab, Measured, Records, Rewrite, Sampled, Seen, Trouble }
+import ./fake_lab { Lab, Measured, Records, Rewrite, Sampled, Scope, Seen, Trouble }
 import ./model { Expected, Used }
 
 with scenarios
@@ -563,4 +563,154 @@ test "the hour is over within three minutes if its motion always hangs or is bus
     expect lines.size == 3600 and lines.all(lacks_motion)
     if hangs { expect is_unasked(lines[3599]) }
   })
+}
+
+// Sighting i needs a request of its own, which has two pages. That's for the calibrations of frame
+// f{i} if `is_fixed`, and otherwise for the base's motion at minute i.
+fn one_request_each(count: Int, is_fixed: Bool) -> Records {
+  var records = Records {}
+  for i in 0..count {
+    records.sightings.push(ahead("s{i}", i * 60_000, if is_fixed { "f{i}" } else { "base" }))
+    for step in 0..4 {
+      records.mounts.push(mounted("f{i}", "map", -step, F64(i)))
+      at = ms(i * 60_000 + step)
+      records.samples.push(("base", Sampled { at, x: F64(i), y: 0.0, degrees: 0.0 }))
+    }
+  }
+
+  records
+}
+
+fn request_of(i: Int, is_fixed: Bool) -> Scope {
+  if is_fixed { :history("f{i}") } else { :stretch(ms(i * 60_000), ms(i * 60_000)) }
+}
+
+// Which sighting of `one_request_each` a call is for.
+fn sighting_of(call: PeerRequest) -> Int? {
+  if call.route[1] == "mounts" { return call.query["frame"][1..].to_int() }
+  (try time.parse(try call.query.get("to"))).ms() / 60_000
+}
+
+// A status of 0 drops the connection.
+table Busy    | status: Int {
+  throttled   | 429
+  bad_gateway | 502
+  unavailable | 503
+  timed_out   | 504
+  dropped     | 0
+}
+
+table Pace | delay_ms: Int {
+  instant  | 0
+  brisk    | 300
+  slow     | 1200
+  crawling | 9000
+}
+
+table RetryAfter | headers: List<(Text, Text)> {
+  unsaid         | []
+  one_second     | [("retry-after", "1")]
+  some_seconds   | [("retry-after", "16")]
+  an_hour        | [("retry-after", "3600")]
+}
+
+data Refusal { busy: Busy, pace: Pace, retry_after: RetryAfter }
+
+fn Refusal.response(self) -> FakeResponse {
+  FakeResponse { status: @busy.status, delay_ms: @pace.delay_ms, headers: @retry_after.headers }
+}
+
+type CallCount = Int where 0 <= it < 40
+type ShortfallMs = Int where 0 <= it <= 5000
+
+test "however and whenever a server is busy for up to 5s, the report is the healthy one" (
+  is_fixed: Bool,
+  earlier_calls: CallCount,
+  shortfall: ShortfallMs,
+  refusal: Refusal,
+) {
+  records = one_request_each(20, is_fixed)
+  peer = if is_fixed { "calibration" } else { "log" }
+  scope: Scope = :spell(peer, earlier_calls, 5s - Duration.from_ms(shortfall))
+  in_lab(records, () => {
+    result = run_with(records, [Trouble { scope, response: refusal.response() }])
+    expect result.exit_code == 0 and gist(result) == List.filled_by(20, i => "s{i} {i + 2} 0")
+  })
+}
+
+type Fate = answered | missing | broken | refused(Refusal) | hung | hung_after_a_page
+
+fn Fate.trouble(self, scope: Scope) -> Trouble? {
+  hang = FakeResponse { delay_ms: 11_000 }
+  match self {
+    :answered => none
+    :missing => Trouble { scope, response: FakeResponse { status: 404 } }
+    :broken => Trouble { scope, response: FakeResponse { status: 500 } }
+    :refused(refusal) => Trouble { scope, response: refusal.response() }
+    :hung => Trouble { scope, response: hang }
+    :hung_after_a_page => Trouble { scope, response: hang, spares_first_page: true }
+  }
+}
+
+// This goes by the calls that the server saw, and knows nothing of batches or tries.
+fn check_fates(fates: [Fate], is_fixed: Bool) {
+  records = one_request_each(fates.size, is_fixed)
+  var troubles = List<Trouble>()
+  for i, fate in fates {
+    if fate.trouble(request_of(i, is_fixed)) is some(trouble) { troubles.push(trouble) }
+  }
+
+  in_lab(records, () => {
+    var last_answer = Clock.now(), asked = Set<Int>()
+    result = run_with(records, troubles)
+    for call in Peers.calls {
+      i = sighting_of(call) else continue
+      asked.add(i)
+      is_failing = fates[i] is :refused(_) | :hung
+        or (fates[i] is :hung_after_a_page and call.query.has("cursor"))
+      if not is_failing { last_answer = call.at }
+    }
+
+    silence = Clock.now() - last_answer
+    expect silence < 3m
+    expect asked.size == fates.size or silence >= 60s
+
+    (lines, gists) = (result.stdout.lines(), gist(result))
+    expect lines.size == fates.size
+    for i, fate in fates {
+      expect is_unasked(lines[i]) == not asked.has(i)
+      expect gists[i]
+        == if asked.has(i) and fate is :answered {
+          "s{i} {i + 2} 0"
+        } else if is_fixed {
+          "s{i} calibration_unavailable f{i}"
+        } else {
+          "s{i} motion_unavailable base"
+        }
+    }
+  })
+}
+
+type Streak = Int where 1 <= it <= 30
+type Streaks = List<(Fate, Streak)> where it.size <= 5
+
+test "a failed request costs no other sighting, unless the server has failed for a minute" (
+  streaks: Streaks,
+  is_fixed: Bool,
+) {
+  check_fates(streaks.flat_map(((fate, count)) => List.filled(count, fate)), is_fixed)
+}
+
+test "a server that goes on failing is given a minute, and less than three" {
+  refusal = Refusal {
+    busy: :unavailable,
+    pace: each(:instant, :crawling),
+    retry_after: each(RetryAfter.all),
+  }
+
+  check_fates([Fate.answered] + List.filled(120, Fate.refused(refusal)), each(true, false))
+}
+
+test "a server that still gives first pages isn't given up on" {
+  check_fates(List.filled(30, Fate.hung_after_a_page) + [Fate.answered], each(true, false))
 }

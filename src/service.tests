@@ -1,3 +1,5 @@
+import sim
+
 fn numbers(edit http: web.FakeHttp) -> List<Int> {
   api = client("https://lab.example")
   with Http = edit http { get_list<Int>(api, "/numbers?run=r") }
@@ -26,6 +28,28 @@ test "a list with a bad page isn't returned in part" {
 test "a list that's marked as partial isn't taken for the whole" {
   var http = web.FakeHttp { replies: [web.reply(206, `{"items":[1]}`)] }
   expect numbers(edit http) fails Failure { is_outage: false, .. }
+}
+
+test "an answer that another try can't mend causes no wait" {
+  sim.set_max_delay(0ms)
+  answer = each<web.SendResult>(
+    web.reply(404),
+    web.reply(200, "<html>"),
+    web.reply(503, "", [("x-should-retry", "false")]),
+    :truncated(404, :ended_early),
+    :not_sent(:denied),
+  )
+  var http = web.FakeHttp { replies: [answer] }
+  start = Clock.monotonic()
+  expect numbers(edit http) fails Failure { .. }
+  expect http.sent.size == 1 and Clock.monotonic() == start
+}
+
+test "status 500 is tried four times within a second, and isn't an outage" {
+  var http = web.FakeHttp { replies: List.filled(9, web.reply(500)) }
+  start = Clock.monotonic()
+  expect numbers(edit http) fails Failure { is_outage: false, .. }
+  expect http.sent.size == 4 and Clock.monotonic() - start < 1s
 }
 
 fn doubled_up_to_20(number: Int, is_outage: Bool) -> Int {
