@@ -13,13 +13,9 @@ SPEC.md is a brief, so these were decided here. The owner may want them otherwis
 4. **Does an older calibration come back when a newer one expires?** No. The part was moved in
    between, so the sighting is rejected.
 5. **Which way is short for exactly half a turn?** Neither, so the sighting is rejected.
-6. **How soon is a server given up on?** After one batch of eight calls finds it down or busy, which
-   can take under a second. So a short restart costs the rest of that frame's sightings, and if the
-   same batch fails every time, no rerun reaches them. Waiting longer, or going on, would be slower
-   when the server really is down.
-7. **Can a list be endless?** Pages are followed for as long as their cursors are new, so a server
+6. **Can a list be endless?** Pages are followed for as long as their cursors are new, so a server
    that always gives another keeps the program running. A limit could refuse a very long run.
-8. **Should a page that isn't JSON be salvaged?** It isn't. One bare `NaN`, as Python writes, or one
+7. **Should a page that isn't JSON be salvaged?** It isn't. One bare `NaN`, as Python writes, or one
    byte that isn't UTF-8 in the list of sightings means that there's no report.
 
 ## Rules that always hold
@@ -30,6 +26,8 @@ SPEC.md is a brief, so these were decided here. The owner may want them otherwis
 5. A placed sighting went through an unbroken chain from its own frame to the map, and a rejected
    one names the link that broke.
 6. A server's failure never moves a sighting, and is never passed off as missing data.
+7. A failed request costs only the sightings that needed it, unless the server has failed for a full
+   minute.
 
 ## Other rules
 - A sample at the sighting's very instant is used alone, even beside a gap or a reset.
@@ -49,8 +47,12 @@ SPEC.md is a brief, so these were decided here. The owner may want them otherwis
   asked for within those years.
 - One unreadable calibration makes its frame's whole history unavailable. One unreadable sample
   does that to its request, which serves sightings up to 60 times `--max-gap` apart.
-- A call is tried up to four times, for 10 s each, and up to eight run at once. Retries are rationed
-  once a server has failed many calls for 10 to 20 s.
-- When a batch of eight all find the server down or busy, the rest of that frame's motion, or of that
-  round of calibrations, is reported as unavailable, and explained as not having been asked for.
+- A call is tried up to four times, for 10 s each, and up to eight run at once. Those retries are
+  rationed once a server has failed many calls for 10 to 20 s. A Retry-After is obeyed between them,
+  unless that would take the call past 50 s.
+- If those tries find the server down or busy, the call is tried for 5 s more, unless it has taken
+  25 s already. It pauses for 1 s each time, or for as much of a Retry-After as fits in 5 s.
+- Down or busy means status 429, 502, 503 or 504, or a call that can't connect, hangs or breaks off.
+  Any other answer, even a 404, a 500 or one page of a list, starts the server's minute again. So
+  does each new frame or round.
 - Angles are rounded to a millionth of a degree, and map positions to a micrometre.

@@ -50,6 +50,19 @@ A run is held in memory: a million sightings over eight hours at 100 Hz took 1.4
 searches its frames' whole histories: 200,000 took 1 s with 1,000 calibrations of one frame, and 9 s
 with 10,000.
 
+## When a server fails
+A failed request costs only the sightings that needed it, within these limits:
+- If an otherwise healthy server is busy or refuses connections for up to 5 s, no sighting is lost.
+- The rest of a frame's motion, or of a round of calibrations, goes unasked only after its calls have
+  found the server down or busy for 60 s, with no good answer in between. Those sightings say that
+  they weren't asked for. A round is the fixed frames that are as many links from the sightings.
+- If the server stays down or hangs, that frame or round is over within three minutes.
+
+An outage can't always be told from a very long bad stretch of the log. One that takes over 60 s to
+get through costs the rest of its frame, on a rerun too. With the default `--max-gap` and a sighting
+each second, that's about 45 minutes of motion that's refused at once, or 8 minutes that hangs. A
+smaller `--max-gap` makes more requests, so it takes less.
+
 ## What's proved
 The proofs start from the records as they were decoded from the servers' answers.
 

@@ -416,16 +416,21 @@ test "a log server that hangs isn't waited on for every window" {
     set_peer_behavior("log", Behavior { path: "/motion", response: :stall })
     since = checkpoint()
     expect gist(run_command("r1")) == List.filled_by(100, i => "s{i} motion_unavailable base")
-    expect since.outgoing_calls("GET /motion").size == 8 * 4
+    expect since.outgoing_calls("GET /motion").size == 2 * 8 * 4
   })
 }
 
 test "a sighting whose motion was never asked for says so" {
   in_lab(drive(List.filled_by(17, i => ahead("s{i}", i * 10_000, "base"))), () => {
-    set_peer_behavior("log", Behavior { path: "/motion", response: :status(504) })
+    set_peer_behavior("log", Behavior { path: "/motion", response: :status(504), delay: 9s })
     lines = run_command("r1").stdout.lines()
     expect lines.map(line => json.parse(line).at("explanation").text()) == List.filled_by(17, i => {
-      skipped = if i < 8 { "" } else { "it wasn't asked for, since the last 8 calls failed: " }
+      skipped = if i < 16 {
+        ""
+      } else {
+        "it wasn't asked for, since the server had failed for a minute: "
+      }
+
       "base -> map: its motion couldn't be fetched: {skipped}the server answered with status 504"
     })
   })
@@ -525,26 +530,31 @@ test "a server that's busy for 5s costs none of the hour" {
 test "a server that refuses connections for 5s costs none of the hour" {
   set_time_limit(120s)
 
-  // The log's answers take 100ms then, so after 550ms it has eight requests for motion in hand.
+  // Each answer takes 100ms, so after 750ms the log goes down with requests for motion in hand.
   (peer, delay, frame) = each<(Text, Duration, Text)>(
-    ("log", 550ms, "base"),
+    ("log", 750ms, "base"),
     ("log", 0s, "base"),
     ("calibration", 0s, "cam"),
   )
   in_lab(the_hour(frame), () => {
     healthy = run_command("r1")
-    set_peer(peer, if delay == 0s { :down } else { :slow(100ms) })
-    (result, _) = tasks.all(
-      () => run_command("r1"),
+    set_peer(peer, :slow(100ms), optional: true)
+    _ = tasks.all(
       () => {
         wait(delay)
+
+        // The scene doesn't count a refused connection as a call, so the run's length shows it.
         set_peer(peer, :down, optional: true)
         wait(5s)
-        set_peer(peer, :ok, optional: true)
+        set_peer(peer, :ok)
+      },
+      () => {
+        start = Clock.now()
+        result = run_command("r1")
+        expect result.exit_code == 0 and result.stdout == healthy.stdout
+        expect Clock.now() - start > 5s
       },
     )
-
-    expect result.exit_code == 0 and result.stdout == healthy.stdout
   })
 }
 

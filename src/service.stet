@@ -5,6 +5,17 @@ import web
 import ./wire { Exact }
 
 const calls_at_once = 8
+const try_timeout = 10s
+
+// A server that's down or busy for this long costs no answer.
+const longest_blip = 5s
+
+// One that has been for this long is given up on.
+const patience = 60s
+
+// No call takes longer. A server may fail during one batch and be given up on after another, so
+// twice this and `patience` have to stay under README.md's three minutes.
+const call_time_limit = 50s
 
 // A server that sends one of these may do better in a moment.
 const busy_statuses: List<u16> = [429, 502, 503, 504]
@@ -17,8 +28,52 @@ pub type Answer<T> = got(T) | failed(Failure)
 
 // Every call only reads, so any of them can be tried again.
 pub fn client(url: Url) -> web.Client {
-  retry = web.Retry { max_attempts: 4, statuses: busy_statuses + [500] }
-  web.Client { site: web.site(url), timeout: 10s, retry }
+  retry = web.Retry {
+    max_attempts: 4,
+    statuses: busy_statuses + [500],
+    time_limit: call_time_limit,
+  }
+
+  web.Client { site: web.site(url), timeout: try_timeout, retry }
+}
+
+// The client's own tries can be over in a moment. If they find an outage, this goes on until a try
+// that began too late to have met the same blip.
+fn send(api: web.Client, path: Url) -> web.SendResult {
+  claim last web.Client.send returned sent and identical(result, sent)
+
+  call = web.Request { decompress: true, allow_close_delimited: true }
+  start = Clock.monotonic()
+  var sent = api.send(path, call), tried_at = start
+  blip_end = Clock.monotonic() + longest_blip
+  once = web.Client { ..api, retry: none }
+
+  // Slow tries, such as those that hang, have outlasted a blip by themselves.
+  while may_pass(call, sent)
+      and tried_at <= blip_end
+      and Clock.monotonic() - start <= try_timeout + longest_blip + try_timeout {
+    pause = min(max(web.retry_wait(sent), 1s), longest_blip)
+    if tasks.sleep(pause) is not :woke { break }
+
+    tried_at = Clock.monotonic()
+    sent = once.send(path, call)
+  }
+
+  sent
+}
+
+fn shows_outage(sent: web.SendResult) -> Bool {
+  match sent {
+    :response(response) => busy_statuses.has(response.status)
+    :too_large(_, _) | :invalid(_) => false
+    else => true
+  }
+}
+
+// Waiting doesn't help a bad certificate, say, or a server that says not to try again.
+fn may_pass(call: web.Request, sent: web.SendResult) -> Bool {
+  if sent is :not_sent(cause) { return not cause.is_lasting() }
+  shows_outage(sent) and web.verdict(call, sent) is :retry(_) | :busy(_)
 }
 
 pub fn get<T: Json + Owned>(api: web.Client, path: Url) -> T {
@@ -28,15 +83,10 @@ pub fn get<T: Json + Owned>(api: web.Client, path: Url) -> T {
 
   claim if succeeds { json.decode<T> returned _ }
 
-  call = web.Request { decompress: true, allow_close_delimited: true }
-  sent = api.send(path, call)
-  :response(response) = sent else fail Failure {
-    why: sent.describe(),
-    is_outage: sent is not :too_large(_, _) | :invalid(_),
-  }
-
+  sent = send(api, path)
+  is_outage = shows_outage(sent)
+  :response(response) = sent else fail Failure { why: sent.describe(), is_outage }
   if response.status != 200 {
-    is_outage = busy_statuses.has(response.status)
     fail Failure { why: "the server answered with status {response.status}", is_outage }
   }
 
@@ -62,28 +112,34 @@ pub fn get_list<T: Json + Owned>(api: web.Client, path: Url) -> List<T> {
     if cursors.has(cursor) { fail Failure { why: "the server's pages go in a circle" } }
 
     cursors.add(cursor)
-    page = get<Page<T>>(api, "{path}&cursor={cursor}")
+
+    // The server has just given a page, so it isn't down as a whole.
+    page = get<Page<T>>(api, "{path}&cursor={cursor}") catch failure {
+      fail Failure { ..failure, is_outage: false }
+    }
   }
 }
 
-// Asks several questions at a time, and returns their answers in order. Once a whole batch has met
-// an outage, the rest fail unasked, or a server that hangs would take its timeouts for each of
-// them.
+// Asks several questions at a time, and returns their answers in order. Once they've met nothing
+// but an outage for `patience`, the rest fail unasked, or a server that hangs would take its
+// timeouts for each of them.
 pub fn ask_each<Q, T: Owned>(
   questions: [Q],
   ask: concurrent fn(Q) -> T fails Failure,
 ) -> List<Answer<T>> {
   claim result.size == questions.size
 
-  var answers = List<Answer<T>>()
+  var answers = List<Answer<T>>(), last_up = Clock.monotonic()
   while answers.size < questions.size {
-    unasked = questions[answers.size..]
-    if outage(answers.last_items(calls_at_once)) is some(failure) {
-      why = "it wasn't asked for, since the last {calls_at_once} calls failed: {failure.why}"
-      answers.append(unasked.map(_ => Answer<T>.failed(Failure { ..failure, why })))
-    } else {
-      batch = unasked.first_items(calls_at_once)
-      answers.append(tasks.map(batch, question => answer(() => ask(question))))
+    batch = questions[answers.size..].first_items(calls_at_once)
+    answers.append(tasks.map(batch, question => answer(() => ask(question))))
+    match outage(answers.last_items(batch.size)) {
+      none => last_up = Clock.monotonic()
+      some(failure) => if Clock.monotonic() - last_up >= patience {
+        why = "it wasn't asked for, since the server had failed for a minute: {failure.why}"
+        unasked = questions[answers.size..]
+        answers.append(unasked.map(_ => Answer<T>.failed(Failure { ..failure, why })))
+      }
     }
   }
 
