@@ -246,6 +246,32 @@ test "wherever a server sends a name, one with half a surrogate pair fares as on
   })
 }
 
+// What standard error says of a rig with these moving frames, which has to be unreadable.
+fn complaint_about_moving(moving: Str) -> Text {
+  set_peer_behavior("log", Behavior {
+    path: "/rig",
+    body: `{"robot":"rover","moving":` + "{moving}}",
+  })
+
+  result = run_command("r1")
+  expect result.exit_code == 4 and result.stdout == ""
+  result.stderr
+}
+
+test "a rig with an empty parent is unreadable, and the message names its frame" {
+  in_lab(drive([ahead("a", 100, "base")]), () => {
+    complaint = complaint_about_moving(each(`{"base":""}`, `{"camera":"mast","base":""}`))
+    expect complaint.contains(`"base"`) and complaint.contains("empty")
+    expect not complaint.contains("camera")
+  })
+}
+
+test "a rig with an empty name for a moving frame is unreadable" {
+  in_lab(drive([ahead("a", 100, "base")]), () => {
+    expect complaint_about_moving(`{"base":"map","":"base"}`).contains("empty")
+  })
+}
+
 test "a run with no sightings has an empty report" {
   in_lab(drive([]), () => {
     result = run_command("r1")
