@@ -27,6 +27,11 @@ data SightingRecord is Json { at: Writable, frame: Name, x: Finite, y: Finite, l
 data SampleRecord is Json { at: Moment, x: Finite, y: Finite, degrees: Finite, epoch: Int }
 
 pub fn LogServer.setup(self) -> Setup {
+  // Both ends of every moving link have a name that a rejection can give.
+  claim if succeeds {
+    every frame, parent in result.moving { not frame.is_empty() and not parent.is_empty() }
+  }
+
   record = service.get<RigRecord>(@api, "/rig?run={@run}")
   Setup { robot: record.robot.value, moving: record.moving.value }
 }

@@ -246,6 +246,14 @@ test "wherever a server sends a name, one with half a surrogate pair fares as on
   })
 }
 
+test "wherever a server sends a name, an empty one fares as one that isn't text" {
+  route = each("rig", "sightings", "mounts")
+  name = each("rover", "camera", "mast", "base", "map", "a", "m1")
+  in_lab(Records {}, () => {
+    expect outcome_with(route, name, `""`) == outcome_with(route, name, "7")
+  })
+}
+
 // What standard error says of a rig with these moving frames, which has to be unreadable.
 fn complaint_about_moving(moving: Str) -> Text {
   set_peer_behavior("log", Behavior {
