@@ -10,7 +10,8 @@ A *list* is `{"items": […], "next": "…"}`, in any order. Unless `next` is mi
 is made again with `&cursor=` and that text. A page can have up to 16 MiB.
 
 ## The log server
-`/rig?run=RUN` gives the run's robot, and the parent of each frame that moves.
+`/rig?run=RUN` gives the run's robot, and the parent of each frame that moves. If any of those names
+is empty, the rig is unreadable, and there's no report.
 
     {"robot": "rover", "moving": {"camera": "mast", "base": "map"}}
 

@@ -91,6 +91,7 @@ The proofs start from the records as they were decoded from the servers' answers
   calibration with no rival are never refused.
 
 **Fetching**
+- A rig is used only if none of its moving frames or their parents has an empty name.
 - Every frame that a chain can reach has been looked up, and every instant at which a chain needs
   motion has a request's answer or failure. Placing never panics, and following a chain always ends.
 - A list is used only if none of its calls failed, each had status 200, and one said that it was the

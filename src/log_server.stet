@@ -33,7 +33,18 @@ pub fn LogServer.setup(self) -> Setup {
   }
 
   record = service.get<RigRecord>(@api, "/rig?run={@run}")
+  for frame, parent in record.moving.value {
+    if frame.is_empty() { fail bad_moving("a frame's name can't be empty") }
+    if parent.is_empty() {
+      fail bad_moving("the parent of {json.quote(frame)} can't be empty")
+    }
+  }
+
   Setup { robot: record.robot.value, moving: record.moving.value }
+}
+
+fn bad_moving(problem: Str) -> service.Failure {
+  service.Failure { why: "the rig can't be read: \"moving\": {problem}" }
 }
 
 pub fn LogServer.sightings(self) -> Roll {
