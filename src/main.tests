@@ -280,6 +280,43 @@ test "a rig with an empty name for a moving frame is unreadable" {
   })
 }
 
+// The run, when the route's answers have that text replaced.
+fn run_rewritten(route: Str, original: Str, replacement: Str) -> CommandResult {
+  Peers.load(Records {
+    ..drive([ahead("a", 100)]),
+    rewrite: Rewrite { route, original, replacement },
+  })
+
+  run_command("r1")
+}
+
+test "a number for an id is told that it must be a string" {
+  (route, id, reason) = each<(Text, Text, Text)>(
+    ("sightings", `"a"`, "unreadable_sighting"),
+    ("mounts", `"m1"`, "calibration_unavailable"),
+  )
+  in_lab(Records {}, () => {
+    line = json.parse(run_rewritten(route, id, "12").stdout)
+    expect line.at("reason").text() == reason
+    expect line.at("explanation").text().ends_with(`id": must be a string`)
+  })
+}
+
+test "a number for a cursor is told that it must be a string" {
+  in_lab(Records {}, () => {
+    result = run_rewritten("sightings", `"next":null`, `"next":2`)
+    expect result.exit_code == 4 and result.stderr.ends_with("\"next\": must be a string\n")
+  })
+}
+
+test "half a surrogate pair in a sighting's frame is called that" {
+  in_lab(Records {}, () => {
+    line = json.parse(run_rewritten("sightings", `"camera"`, `"c\ud800"`).stdout)
+    expect line.at("reason").text() == "unreadable_sighting"
+    expect line.at("explanation").text().contains("surrogate")
+  })
+}
+
 test "a run with no sightings has an empty report" {
   in_lab(drive([]), () => {
     result = run_command("r1")
