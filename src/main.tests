@@ -317,6 +317,54 @@ test "half a surrogate pair in a sighting's frame is called that" {
   })
 }
 
+// Each place where a server sends a name or a cursor, and what one of them is on the drive.
+table Place      | route: Str  | field: Str | name: Str {
+  robot          | "rig"       | "robot"    | "rover"
+  moving_parent  | "rig"       | "base"     | "map"
+  sighting_id    | "sightings" | "id"       | "a"
+  sighted_frame  | "sightings" | "frame"    | "camera"
+  calibration_id | "mounts"    | "id"       | "m1"
+  fixed_parent   | "mounts"    | "parent"   | "base"
+  cursor         | "motion"    | "next"     | "2"
+}
+
+// What the user is told when that JSON is in the name's place.
+fn Place.complaint(self, replacement: Str) -> Text {
+  key = "{json.quote(@field)}:"
+  result = run_rewritten(@route, key + json.quote(@name), key + replacement)
+  if result.exit_code == 4 { return result.stderr }
+  json.parse(result.stdout).at("explanation").text()
+}
+
+test "wherever a name or a cursor has the wrong type, its field is told to be a string" {
+  place = each(Place.all)
+  value = each("7", "-1.5", "true", "null", `["a"]`, `{"a":"b"}`)
+  if place is :cursor and value == "null" { return }  // That ends a list.
+
+  in_lab(Records {}, () => {
+    complaint = place.complaint(value)
+    expect complaint.contains("{place.field}\"") and complaint.contains("must be a string")
+    expect not complaint.contains("surrogate")
+  })
+}
+
+test "wherever a name or a cursor has half a surrogate pair, its field is told just that" {
+  place = each(Place.all)
+  in_lab(Records {}, () => {
+    complaint = place.complaint(each(`"c\ud800"`, `"\ude00c"`))
+    expect complaint.contains("{place.field}\"") and complaint.contains("surrogate")
+    expect not complaint.contains("must be a string") and not complaint.contains("wrong form")
+  })
+}
+
+test "moving frames that can't be read are blamed on a surrogate pair only if they have half of one" {
+  moving = each("7", "null", `["base"]`, `{"base":"map","base":"map"}`, `{"b\ud800":"map"}`)
+  in_lab(Records {}, () => {
+    complaint = complaint_about_moving(moving)
+    expect complaint.contains("moving") and complaint.contains("surrogate") == moving.has('\\')
+  })
+}
+
 test "a run with no sightings has an empty report" {
   in_lab(drive([]), () => {
     result = run_command("r1")
