@@ -6,7 +6,7 @@ import ./motion { Sample, Track }
 import ./pose { Point }
 import ./service
 import ./sightings { Entry, Key, Roll, Sighting }
-import ./wire { Exact, Finite, Name }
+import ./wire { Finite, Name }
 
 // These are the first and last times that RFC 3339 can write in UTC. An offset or a long gap can
 // reach beyond them.
@@ -21,7 +21,7 @@ pub data LogServer { api: web.Client, run: Text }
 // `moving` has the parent of each frame that moves.
 pub data Setup { robot: Text, moving: Map<Text, Text> }
 
-data RigRecord is Json { robot: Name, moving: Exact<Map<Text, Text>> }
+data RigRecord is Json { robot: Name, moving: RawJson }
 data IdRecord is Json { id: Name }
 data SightingRecord is Json { at: Writable, frame: Name, x: Finite, y: Finite, label: Text? }
 data SampleRecord is Json { at: Moment, x: Finite, y: Finite, degrees: Finite, epoch: Int }
@@ -33,14 +33,21 @@ pub fn LogServer.setup(self) -> Setup {
   }
 
   record = service.get<RigRecord>(@api, "/rig?run={@run}")
-  for frame, parent in record.moving.value {
-    if frame.is_empty() { fail bad_moving("a frame's name can't be empty") }
-    if parent.is_empty() {
-      fail bad_moving("the parent of {json.quote(frame)} can't be empty")
-    }
+
+  // An object's keys can't be Names, so it's the strict reader that keeps them exact.
+  parents = json.decode_strict<Map<Text, RawJson>>(record.moving.text()) catch e {
+    fail bad_moving("{e}")
   }
 
-  Setup { robot: record.robot.value, moving: record.moving.value }
+  var moving = Map<Text, Text>()
+  for frame, raw in parents {
+    if frame.is_empty() { fail bad_moving("a frame's name can't be empty") }
+
+    parent = raw.decode<Name>() catch e { fail bad_moving("the parent of {json.quote(frame)} {e}") }
+    moving[frame] = parent.value
+  }
+
+  Setup { robot: record.robot.value, moving }
 }
 
 fn bad_moving(problem: Str) -> service.Failure {

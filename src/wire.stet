@@ -5,14 +5,19 @@ import ./pose { Pose }
 
 // The JSON reader turns half a surrogate pair into U+FFFD, which suits a label, but would make two
 // names into one. So any text that's compared, or sent back to a server, is read as an Exact.
+// T is a Text, or an optional one.
 pub data Exact<T> { value: T }
 
+// A stand-in has only one `rejection`, so the wrong type is refused here, with its own message.
+pub type Quoted<T: Json + Owned> = RawJson
+  where json.try_decode<T>(it.text()) is not none, "must be a string"
+
 pub Exact<T: Json + Owned> is StandIn {
-  rejection = "has the wrong form, or half a surrogate pair"
+  rejection = "has half a surrogate pair"
 
-  fn stand_in(self) -> RawJson { json.encode_raw(@value) }
+  fn stand_in(self) -> Quoted<T> { json.encode_raw(@value) }
 
-  fn from_stand_in(take raw: RawJson) -> Exact<T>? {
+  fn from_stand_in(take raw: Quoted<T>) -> Exact<T>? {
     Exact { value: json.decode_strict<T>(raw.text()) catch _ { return none } }
   }
 }
