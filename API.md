@@ -1,13 +1,20 @@
 # What the two servers have to answer
 
 Every call is a GET that's answered with status 200 and JSON. Other fields are ignored. Times are
-RFC 3339, and are cut to the microsecond.
+RFC 3339, and are cut to the microsecond. Names, ids and cursors are strings.
+
+A page that isn't JSON is never salvaged. One bare `NaN`, as Python writes, or one byte that isn't
+UTF-8 fails its whole list, and if that's the sightings there's no report. Send null for a number
+that you lack. In a sighting, that costs only the one record. In a sample or a measurement, it still
+fails the list.
 
 A *pose* is `x`, `y` and `degrees`: where a frame's origin is in its parent frame, in metres, and
 how far its x axis is turned counterclockwise from the parent's. The floor map is the frame `map`.
 
 A *list* is `{"items": […], "next": "…"}`, in any order. Unless `next` is missing or null, the call
-is made again with `&cursor=` and that text. A page can have up to 16 MiB.
+is made again with `&cursor=` and that text. A page can have up to 16 MiB. Pages are followed for as
+long as their cursors are new, so a server that always gives another keeps the program running. A
+cursor that comes back fails the list.
 
 ## The log server
 `/rig?run=RUN` gives the run's robot, and the parent of each frame that moves. If any of those names
@@ -21,7 +28,9 @@ is empty, the rig is unreadable, and there's no report.
 
 `/motion?run=RUN&frame=FRAME&from=TIME&to=TIME` lists all of a moving frame's samples between those
 times, with both ends included. `epoch` is a whole number that takes a new value at every reset of
-that frame's position.
+that frame's position. Poses after a reset are trusted, so it's the log's duty to give every pose in
+its parent frame. If a reset zeroes the base without finding it on the map again, later sightings
+are placed wrongly, with no warning.
 
     {"at": "2027-01-05T10:00:00Z", "x": 10, "y": 4, "degrees": 90, "epoch": 0}
 

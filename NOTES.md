@@ -1,22 +1,7 @@
 # Notes
 
 ## Open questions
-SPEC.md is a brief, so these were decided here. The owner may want them otherwise.
-
-1. **What do the servers' APIs look like?** None is given, so API.md defines them, in metres
-   and degrees, with no sign-in.
-2. **How long is a long gap?** More than 500 ms between two samples, unless `--max-gap` says otherwise.
-3. **How does the log mark a reset?** Each sample has an `epoch`, which changes at every reset.
-   Unlike a flag on one sample, that survives a lost sample. Poses after a reset are trusted, so if
-   a reset zeroes the base and doesn't find it on the map again, later sightings are placed wrongly
-   with no warning. They could be rejected instead.
-4. **Does an older calibration come back when a newer one expires?** No. The part was moved in
-   between, so the sighting is rejected.
-5. **Which way is short for exactly half a turn?** Neither, so the sighting is rejected.
-6. **Can a list be endless?** Pages are followed for as long as their cursors are new, so a server
-   that always gives another keeps the program running. A limit could refuse a very long run.
-7. **Should a page that isn't JSON be salvaged?** It isn't. One bare `NaN`, as Python writes, or one
-   byte that isn't UTF-8 in the list of sightings means that there's no report.
+None.
 
 ## Rules that always hold
 1. Every sighting appears exactly once, either placed or rejected.
@@ -30,6 +15,14 @@ SPEC.md is a brief, so these were decided here. The owner may want them otherwis
    minute.
 
 ## Other rules
+- The servers' APIs are those of API.md, in metres and degrees, with no sign-in.
+- A long gap is more than 500 ms between two samples, unless `--max-gap` says otherwise.
+- Each sample has an `epoch`, which changes at every reset. Poses after a reset are trusted: it's
+  the log's duty to give every pose in its parent frame.
+- An older calibration doesn't come back when a newer one expires, so the sighting is rejected.
+- Exactly half a turn has no short way around, so the sighting is rejected.
+- Pages are followed for as long as their cursors are new.
+- A page that isn't JSON is never salvaged. A server should send null for a number that it lacks.
 - A sample at the sighting's very instant is used alone, even beside a gap or a reset.
 - The log decides which frames move. A moving frame's calibrations aren't asked for, so a fixed
   offset needs a frame of its own.
@@ -43,6 +36,8 @@ SPEC.md is a brief, so these were decided here. The owner may want them otherwis
   of `id`.
 - An id, a cursor, or a robot's or a frame's name isn't text if it has half a surrogate pair, so the
   record, page or rig that it's in is unreadable. In a label, the half becomes U+FFFD.
+- If a name or a cursor has the wrong type, the message names its field and says that it must be a
+  string. It speaks of a surrogate pair only if there's half of one.
 - A sighting is unreadable if its time, in UTC, is outside the years 0000 to 9999. Motion is only
   asked for within those years.
 - One unreadable calibration makes its frame's whole history unavailable. One unreadable sample

@@ -53,15 +53,15 @@ with 10,000.
 ## When a server fails
 A failed request costs only the sightings that needed it, within these limits:
 - If an otherwise healthy server is busy or refuses connections for up to 5 s, no sighting is lost.
-- The rest of a frame's motion, or of a round of calibrations, goes unasked only after its calls have
-  found the server down or busy for 60 s, with no good answer in between. Those sightings say that
-  they weren't asked for. A round is the fixed frames that are as many links from the sightings.
+- The rest of a frame's motion, or of a round of calibrations, goes unasked only after its calls
+  have found the server down or busy for 60 s, with no good answer in between. Those sightings say
+  that they weren't asked for. (The sighted frames are one round, their parents the next, and so on.)
 - If the server stays down or hangs, that frame or round is over within three minutes.
 
 An outage can't always be told from a very long bad stretch of the log. One that takes over 60 s to
 get through costs the rest of its frame, on a rerun too. With the default `--max-gap` and a sighting
 each second, that's about 45 minutes of motion that's refused at once, or 8 minutes that hangs. A
-smaller `--max-gap` makes more requests, so it takes less.
+smaller `--max-gap` makes more requests, so a shorter stretch is enough.
 
 ## What's proved
 The proofs start from the records as they were decoded from the servers' answers.
@@ -102,7 +102,8 @@ The proofs start from the records as they were decoded from the servers' answers
 - That each request asks for the right run, frame and times, that its pages are joined whole, and
   that each answer or failure is matched with its question and filed under its own frame.
 - That the robot and the moving frames are those of the log's rig.
-- Retries, time limits and outages, under simulated faults. A run that's killed isn't checked.
+- Retries, time limits and outages, including all of "When a server fails", under simulated faults.
+  A run that's killed isn't checked.
 - Decoding the servers' JSON, including which sightings are unreadable and that no two names are
   read alike, and reading the command line, including the default of 500ms.
 - The floating-point arithmetic of shifts, turns and rounding, and converting degrees. The proofs
