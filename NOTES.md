@@ -5,7 +5,8 @@ None.
 
 ## Rules that always hold
 1. Every sighting appears exactly once, either placed or rejected.
-2. Motion is never interpolated across a long gap or a position reset, and never extrapolated.
+2. Motion is never interpolated across more than its own link's limit, a position reset or a change
+   of clock measurement, and never extrapolated.
 3. Angles interpolate the short way around.
 4. A sighting is placed only with the calibrations that were valid when it was seen.
 5. A placed sighting went through an unbroken chain from its own frame to the map, and a rejected
@@ -13,25 +14,42 @@ None.
 6. A server's failure never moves a sighting, and is never passed off as missing data.
 7. A failed request costs only the sightings that needed it, unless the server has failed for a full
    minute.
+8. With `--clocks`, every link of a placed sighting is read at one true instant. Each clock is
+   corrected exactly once, and is taken to be right only if its list is empty.
 
 ## Other rules
 - The servers' APIs are those of API.md, in metres and degrees, with no sign-in.
-- A long gap is more than 500 ms between two samples, unless `--max-gap` says otherwise.
+- A link's limit on gaps is its frame's last `--max-gap FRAME=TIME`, or else the last bare TIME, or
+  else 500 ms. Every TIME has to be good, even one that a later one replaces.
+- A FRAME that doesn't move in the run's rig exits 2 before the sightings are asked for. The first
+  such FRAME is named. One that moves is accepted even if no sighting needs it.
+- A sighting's clock measurement is the one that's valid at its stamp. Its chain, its calibrations
+  and its links' clock measurements are those that are valid at its true instant.
+- A sample is used only if its stamp, less the link's `ahead_us`, falls while that same measurement
+  applies. A new measurement is a change even if it has the same `ahead_us`.
+- A measurement of 0 still corrects a time, so it's reported in `clock`, and a sighting has `seen`.
+  A sighting whose own clock has a fault, even `overflow`, has neither.
+- A sightings clock is asked for if a readable sighting is in its frame, other than `map`. A motion
+  clock is asked for if its link is on a whole chain. Nothing more is asked for a sighting whose own
+  clock has a fault, and no motion for an instant at which its link's clock has one.
 - Each sample has an `epoch`, which changes at every reset. Poses after a reset are trusted: it's
   the log's duty to give every pose in its parent frame.
-- An older calibration doesn't come back when a newer one expires, so the sighting is rejected.
+- An older calibration or clock measurement doesn't come back when a newer one expires, so the
+  sighting is rejected.
 - Exactly half a turn has no short way around, so the sighting is rejected.
 - Pages are followed for as long as their cursors are new.
 - A page that isn't JSON is never salvaged. A server should send null for a number that it lacks.
 - A sample at the sighting's very instant is used alone, even beside a gap or a reset.
 - The log decides which frames move. A moving frame's calibrations aren't asked for, so a fixed
   offset needs a frame of its own.
-- If several links are broken, one is named: the first from the sighting's frame upward that breaks
-  the chain itself (a calibration or a circle), or else the first whose motion can't be used.
-- If a link has several faults, its reason is the first that applies. For motion: `gap` if one side
-  has no sample within `--max-gap`, `conflicting_samples`, `reset`, `gap`, `half_turn`. For a
-  calibration, a conflict comes before an expiry.
-- A record that's repeated exactly counts once, whether it's a sighting, a sample or a calibration.
+- If several links are broken, one is named: the sighting's frame if its own clock has a fault, or
+  else the first from that frame upward that breaks the chain itself (a calibration or a circle), or
+  else the first whose motion clock or motion can't be used.
+- If a link has several faults, its reason is the first that applies. For motion: its clock's fault,
+  `motion_unavailable`, `gap` if one side has no sample within the link's limit,
+  `conflicting_samples`, `reset`, `gap`, `half_turn`, `clock_change`. For a calibration or a clock,
+  a conflict comes before an expiry.
+- A record that's repeated exactly counts once, whether it's a sighting, a sample or a measurement.
 - A sighting whose id is missing, empty or not text is rejected, with its whole `record` in place
   of `id`.
 - An id, a cursor, or a robot's or a frame's name isn't text if it has half a surrogate pair, so the
@@ -40,8 +58,8 @@ None.
   string. It speaks of a surrogate pair only if there's half of one.
 - A sighting is unreadable if its time, in UTC, is outside the years 0000 to 9999. Motion is only
   asked for within those years.
-- One unreadable calibration makes its frame's whole history unavailable. One unreadable sample
-  does that to its request, which serves sightings up to 60 times `--max-gap` apart.
+- One unreadable calibration or clock measurement makes its whole list unavailable. One unreadable
+  sample does that to its request, which serves sightings up to 60 times its link's limit apart.
 - A call is tried up to four times, for 10 s each, and up to eight run at once. Those retries are
   rationed once a server has failed many calls for 10 to 20 s. A Retry-After is obeyed between them,
   unless that would take the call past 50 s.
@@ -49,5 +67,5 @@ None.
   25 s already. It pauses for 1 s each time, or for as much of a Retry-After as fits in 5 s.
 - Down or busy means status 429, 502, 503 or 504, or a call that can't connect, hangs or breaks off.
   Any other answer, even a 404, a 500 or one page of a list, starts the server's minute again. So
-  does each new frame or round.
+  does each new frame or round. The sightings clocks are one round, and the motion clocks another.
 - Angles are rounded to a millionth of a degree, and map positions to a micrometre.
