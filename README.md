@@ -12,6 +12,9 @@ With your own servers:
     LOG_URL=… CALIBRATION_URL=… tmp/main RUN --max-gap 250ms
 
 `--max-gap` is the longest time between two samples to interpolate across, and is 500ms by default.
+It may be repeated, and `FRAME=TIME`, split at the last `=`, is for that moving frame alone. So
+`--max-gap odom=1s --max-gap 50ms`, in either order, allows 1 s for `odom` and 50 ms for the others.
+Of two for one frame, or two bare ones, the last wins.
 
 ## The report
 Standard output has a line of JSON for each sighting, in the log's order, and standard error has
@@ -38,7 +41,7 @@ an `explanation`. Here are two, shortened:
 |-|-|
 | 0 | Every sighting was placed |
 | 1 | Some were rejected |
-| 2 | The command line or a URL is wrong |
+| 2 | The command line or a URL is wrong, or `--max-gap` names a frame that doesn't move in the run's rig. There's no report |
 | 3 | The report is whole, but some were rejected because a server failed, so a rerun may place them |
 | 4 | The run's rig or its list of sightings couldn't be read, so there's no report |
 | 5 | The report couldn't all be written |

@@ -16,8 +16,9 @@ pub data Measured is Json {
   degrees: F64,
 }
 
-// The one run is "r1". Its camera turns on a mast, and its base moves on the map.
+// The one run is "r1". By default its camera turns on a mast, and its base moves on the map.
 pub data Records {
+  moving: Map<Text, Text> = Map.of_pairs([("camera", "mast"), ("base", "map")]),
   sightings: List<Seen> = [],
   samples: List<(Text, Sampled)> = [],
   mounts: List<(Text, Measured)> = [],
@@ -92,7 +93,7 @@ fn log_answer(records: Records, request: PeerRequest) -> FakeResponse {
 
   match request.route {
     ["GET", "rig"] => FakeResponse {
-      body: `{"robot":"rover","moving":{"camera":"mast","base":"map"}}`,
+      body: `{"robot":"rover","moving":` + "{json.encode(records.moving)}}",
     }
     ["GET", "sightings"] => page(records.sightings, records.page_size, request)
     ["GET", "motion"] => {

@@ -2,6 +2,7 @@
 // been, so it only costs the sightings that depend on it.
 import ./calibration_server { CalibrationServer }
 import ./chain { History, Rig }
+import ./gaps { Limits }
 import ./log_server { LogServer, Setup }
 import ./motion { MaxGap, Track }
 import ./mounts { Mount }
@@ -149,16 +150,19 @@ fn parents_of(found: Rig, frame: Str) -> List<Text> {
 pub fn recording(
   server: LogServer,
   instants: Map<Text, List<Moment>>,
-  max_gap: MaxGap,
+  limits: Limits,
 ) -> Recording {
-  claim result.max_gap == max_gap
+  claim result.limits == limits
   claim every frame, times in instants {
     every at in times { result.covers(frame, at) }
   }
 
   var stretches = Map<Text, List<Stretch>>()
-  for frame, times in instants { stretches[frame] = motion(server, frame, times, max_gap) }
-  Recording { max_gap, stretches }
+  for frame, times in instants {
+    stretches[frame] = motion(server, frame, times, limits.of(frame))
+  }
+
+  Recording { limits, stretches }
 }
 
 fn motion(server: LogServer, frame: Str, times: [Moment], max_gap: MaxGap) -> List<Stretch> {

@@ -1,4 +1,4 @@
-// sightmap RUN [--max-gap DURATION]
+// sightmap RUN [--max-gap [FRAME=]TIME]...
 //
 // LOG_URL and CALIBRATION_URL say where the two servers are.
 import cli
@@ -7,9 +7,9 @@ import io
 import settings
 import system
 import ./calibration_server { CalibrationServer }
+import ./gaps { DoesNotMove, Limits }
 import ./gather
 import ./log_server { LogServer }
-import ./motion { MaxGap }
 import ./placing { Verdict }
 import ./report
 import ./service
@@ -19,11 +19,13 @@ type RunName = Text where not it.is_empty(), "can't be empty"
 // Places a run's sightings on the floor map, and prints a line of JSON for each. LOG_URL and
 // CALIBRATION_URL say where the servers are.
 data Options {
-  run: RunName,             // the run's name on the log server
-  max_gap: MaxGap = 500ms,  // the longest time between two samples to interpolate across
+  run: RunName,  // the run's name on the log server
+  // the longest time between two samples to interpolate across (500ms by default). With FRAME=,
+  // it's for that moving frame alone
+  max_gap: List<gaps.Choice>,
 }
 
-Options is cli.Cli { run as "RUN" }
+Options is cli.Cli { run as "RUN", max_gap as "--max-gap [FRAME=]TIME" }
 
 table Exit      | code: u8 {
   all_placed    | 0
@@ -44,17 +46,18 @@ fn connect(run: Str) -> (LogServer, CalibrationServer) {
   )
 }
 
-// Fails only if there's no telling what the run's sightings are, or which robot made them.
-fn survey(log: LogServer, calibrations: CalibrationServer, max_gap: MaxGap) -> List<Verdict> {
+// Fails only if there's no telling what the run's sightings are, or which robot made them, or if a
+// limit is for a frame that doesn't move.
+fn survey(log: LogServer, calibrations: CalibrationServer, limits: Limits) -> List<Verdict> {
   claim if succeeds {
     any LogServer.sightings(_) returned roll {
       result.map(verdict => verdict.key) == roll.entries.keys()
     }
   }
 
-  // The verdicts are about what was fetched, and the limit on gaps is the one that was asked for.
+  // The verdicts are about what was fetched, and the limits on gaps are those that were asked for.
   claim before placing.place_all(roll, rig, recording) {
-    recording.max_gap == max_gap
+    recording.limits == limits
       and (any LogServer.sightings(_) returned fetched { identical(fetched, roll) })
       and (any gather.rig(_, _, _) returned fetched { identical(fetched, rig) })
       and any gather.recording(_, _, _) returned fetched { identical(fetched, recording) }
@@ -65,10 +68,11 @@ fn survey(log: LogServer, calibrations: CalibrationServer, max_gap: MaxGap) -> L
   }
 
   setup = log.setup()
+  limits.check(setup.moving)
   roll = log.sightings()
   sightings = roll.readable()
   rig = gather.rig(calibrations, setup, sightings)
-  recording = gather.recording(log, placing.instants_needed(sightings, rig), max_gap)
+  recording = gather.recording(log, placing.instants_needed(sightings, rig), limits)
   placing.place_all(roll, rig, recording)
 }
 
@@ -132,8 +136,8 @@ fn main() -> u8 {
     after cli.read<Options>(_, _, _, _, _) returned _ { survey returned _ }
   }
 
-  claim before survey(_, _, max_gap) {
-    any cli.read<Options>(_, _, _, _, _) returned options { max_gap == options.max_gap }
+  claim before survey(_, _, limits) {
+    any cli.read<Options>(_, _, _, _, _) returned options { limits.choices == options.max_gap }
   }
 
   options = cli.read<Options>("sightmap") catch e { return cli.report(e) }
@@ -141,12 +145,20 @@ fn main() -> u8 {
     return io.report(Exit.bad_setting.code, "sightmap: {e}")
   }
 
-  verdicts = survey(log, calibrations, options.max_gap) catch failure {
-    why = system.unquoted_line(failure.why)
-    return io.report(
-      Exit.no_report.code,
-      "sightmap: can't read run {options.run} from the log server: {why}",
-    )
+  verdicts = survey(log, calibrations, Limits { choices: options.max_gap }) catch e {
+    return match e {
+      DoesNotMove(stray) => io.report(
+        Exit.bad_setting.code,
+        "sightmap: --max-gap: {stray.frame} isn't a moving frame in run {options.run}",
+      )
+      service.Failure(failure) => {
+        why = system.unquoted_line(failure.why)
+        io.report(
+          Exit.no_report.code,
+          "sightmap: can't read run {options.run} from the log server: {why}",
+        )
+      }
+    }
   }
 
   print_report(verdicts) catch e {

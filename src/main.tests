@@ -7,7 +7,7 @@ import server/scenarios {
   set_peer, set_peer_behavior, wait,
 }
 import ./fake_lab { Lab, Measured, Records, Rewrite, Sampled, Scope, Seen, Trouble }
-import ./model { Expected, Used }
+import ./model { Asked, Expected, Used }
 
 with scenarios
 with Peers = Lab.new()
@@ -405,13 +405,13 @@ fn check_line(text: Str, seen: Seen, expected: Expected) {
   }
 }
 
-fn check_against_model(seed: u64, max_gap: Duration) {
+fn check_against_model(seed: u64, asked: Asked) {
   records = model.random_records(seed)
   listed = model.listed(records)
-  expected = listed.map(seen => model.expected(records, seen, max_gap))
+  expected = listed.map(seen => model.expected(records, seen, asked))
   placed = expected.count(each => each is :position(_, _, _))
   in_lab(records, () => {
-    result = run_command("r1 --max-gap {max_gap}")
+    result = run_command(asked.command_line())
     lines = result.stdout.lines()
     expect lines.size == listed.size
     for i, seen in listed { check_line(lines[i], seen, expected[i]) }
@@ -422,11 +422,100 @@ fn check_against_model(seed: u64, max_gap: Duration) {
 }
 
 test "the report agrees with a plain model" (seed: u64, is_strict: Bool) {
-  check_against_model(seed, if is_strict { 300ms } else { 500ms })
+  check_against_model(seed, Asked { max_gap: if is_strict { 300ms } else { 500ms } })
+}
+
+type Tenths = Int where 1 <= it <= 12
+
+test "the report agrees with the model when links have their own limits" (
+  seed: u64,
+  usual: Tenths,
+  camera: Tenths?,
+  base: Tenths?,
+) {
+  var asked = Asked { max_gap: usual * 100ms }
+  if camera is some(tenths) { asked.own_gaps["camera"] = tenths * 100ms }
+  if base is some(tenths) { asked.own_gaps["base"] = tenths * 100ms }
+  check_against_model(seed, asked)
 }
 
 test "the report agrees with the model on the runs that are known to have every reason" {
-  check_against_model(u64(each(0..20)), 500ms)
+  check_against_model(u64(each(0..20)), Asked {})
+}
+
+// ## Each link's own limit
+
+// The cart's times are in milliseconds after 2027-01-05T10:00:00Z.
+fn cart_time(count: Int) -> Moment { Moment.from_ms(1_799_143_200_000 + count) }
+
+fn from_cart(id: Str, at_ms: Int, frame: Str = "cam") -> Seen {
+  Seen { id, at: cart_time(at_ms), frame, x: 0.0, y: 0.0 }
+}
+
+// The base's x is its sample's stamp, in seconds. The camera is 1 m ahead of it, and 2 m from 5 s.
+fn cart(sightings: [Seen]) -> Records {
+  m1 = Measured { id: "m1", parent: "base", valid_from: cart_time(0), x: 1.0, y: 0.0, degrees: 0.0 }
+  m2 = Measured { ..m1, id: "m2", valid_from: cart_time(5000), x: 2.0 }
+  Records {
+    moving: Map.of_pairs([("base", "map")]),
+    sightings: copy sightings,
+    samples: List.filled_by(101, i => {
+      ("base", Sampled { at: cart_time(i * 100), x: F64(i) / 10.0, y: 0.0, degrees: 0.0 })
+    }),
+    mounts: [("cam", m1), ("cam", m2)],
+  }
+}
+
+// The base drops three samples, and moves on a frame that's only sampled each second.
+fn cart_on_odom() -> Records {
+  var records = cart([from_cart("a", 1050), from_cart("b", 2200)])
+  records.moving = Map.of_pairs([("base", "odom"), ("odom", "map"), ("arm", "base")])
+  records.samples.retain(((_, sample)) => not (cart_time(2100) <= sample.at <= cart_time(2300)))
+  for second in 0..=10 {
+    records.samples.push(("odom", still(cart_time(second * 1000)).1))
+  }
+
+  records
+}
+
+test "a slow link's limit doesn't bridge a fast link's dropout" {
+  in_lab(cart_on_odom(), () => {
+    result = run_command("r1 --max-gap odom=1s --max-gap 100ms")
+    expect gist(result) == ["a 2.05 0", "b gap base"]
+    expect result.stdout.contains(`"link":{"frame":"base","parent":"odom"}`)
+    expect gist(run_command("r1 --max-gap 1s")) == ["a 2.05 0", "b 3.2 0"]
+  })
+}
+
+test "a limit for a frame that doesn't move is refused by name" {
+  frame = each("cam", "map", "oddom")
+  in_lab(cart_on_odom(), () => {
+    expect run_command("r1 --max-gap odom=1s --max-gap {frame}=1s") == CommandResult {
+      exit_code: 2,
+      stderr: "sightmap: --max-gap: {frame} isn't a moving frame in run r1\n",
+    }
+  })
+}
+
+test "a limit may be for a moving frame that no sighting needs" {
+  in_lab(cart_on_odom(), () => {
+    expect run_command("r1 --max-gap arm=1s") == run_command("r1")
+  })
+}
+
+test "the limits are read before the servers' addresses" {
+  (options, complaint) = each<(Text, Text)>(
+    ("--max-gap odom=1s --max-gap 50ms", "LOG_URL"),
+    ("--max-gap a=b=1s --max-gap a=b=2s", "LOG_URL"),
+    ("--max-gap odom=0s", "max-gap"),
+    ("--max-gap odom=5", "max-gap"),
+    ("--max-gap =1s", "max-gap"),
+    ("--max-gap odom= --max-gap odom=1s", "max-gap"),
+  )
+  in_lab(Records {}, () => {
+    result = run_command("LOG_URL= patrol {options}")
+    expect result.exit_code == 2 and result.stdout == "" and result.stderr.contains(complaint)
+  })
 }
 
 // ## When the servers fail

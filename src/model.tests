@@ -19,6 +19,14 @@ pub data Used is Json {
 
 pub data Broken { frame: Text, parent: Text?, reason: Text }
 
+// What the command line asks for. `own_gaps` has the frames with a limit of their own.
+pub data Asked { max_gap: Duration = 500ms, own_gaps: Map<Text, Duration> = Map() }
+
+pub fn Asked.command_line(self) -> Text {
+  own = @own_gaps.map((frame, max_gap) => " --max-gap {frame}={max_gap}").join("")
+  "r1{own} --max-gap {@max_gap}"
+}
+
 data Shift { used: Used, x: F64, y: F64, radians: F64 }
 data Refusal { reason: Text }
 
@@ -36,7 +44,7 @@ pub fn listed(records: Records) -> List<Seen> {
 
 // If several links are broken, this names the one that the program promises to: the first that
 // breaks the chain itself, or else the first without motion.
-pub fn expected(records: Records, seen: Seen, max_gap: Duration) -> Expected {
+pub fn expected(records: Records, seen: Seen, asked: Asked) -> Expected {
   if seen.id == "" { return :bad_record("unreadable_sighting") }
   if records.sightings.any(other => other.id == seen.id and other != seen) {
     return :bad_record("conflicting_sightings")
@@ -47,8 +55,9 @@ pub fn expected(records: Records, seen: Seen, max_gap: Duration) -> Expected {
   var frame = copy seen.frame, x = seen.x, y = seen.y
   var chain = List<Used>(), first_without_motion: Broken? = none
   while frame != "map" {
-    shift = if frame is "camera" | "base" {
-      used = Used { frame, parent: if frame == "camera" { "mast" } else { "map" } }
+    shift = if records.moving.get(frame) is some(parent) {
+      used = Used { frame, parent }
+      max_gap = asked.own_gaps.get(frame) else asked.max_gap
       moved(of_frame(records.samples, frame), used, seen.at, max_gap) catch refusal {
         if first_without_motion is none {
           first_without_motion = Broken { frame, parent: used.parent, reason: refusal.reason }
@@ -192,7 +201,11 @@ test "the random runs have plenty of both outcomes" {
   for seed in 0..20 {
     records = random_records(u64(seed))
     for seen in records.sightings.filter(each => each.frame == "camera") {
-      if expected(records, seen, 500ms) is :position(_, _, _) { placed += 1 } else { rejected += 1 }
+      if expected(records, seen, Asked {}) is :position(_, _, _) {
+        placed += 1
+      } else {
+        rejected += 1
+      }
     }
   }
 
@@ -204,7 +217,7 @@ test "the random runs have every reason that their records can give" {
   for seed in 0..20 {
     records = random_records(u64(seed))
     for seen in records.sightings {
-      match expected(records, seen, 500ms) {
+      match expected(records, seen, Asked {}) {
         :position(_, _, _) => {}
         :broken(broken) => reasons.add(broken.reason)
         :bad_record(reason) => reasons.add(reason)

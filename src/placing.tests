@@ -1,4 +1,5 @@
 import ./fault { Fault }
+import ./gaps { Limits }
 import ./motion { Sample, Track }
 import ./mounts { Mount }
 import ./recording { Samples, Stretch }
@@ -36,7 +37,7 @@ fn with_base(base: Samples) -> Recording {
   window = Window { first: ms(0), last: ms(100) }
   camera = moves(posed(0.0, 0.0, 80), posed(0.0, 0.0, 100))
   Recording {
-    max_gap: 500ms,
+    limits: Limits {},
     stretches: Map.of_pairs([
       ("camera", [Stretch { window, samples: camera }]),
       ("base", [Stretch { window, samples: base }]),

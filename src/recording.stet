@@ -1,12 +1,13 @@
 // The motion that was fetched for a run.
 import ./fault { Fault }
-import ./motion { MaxGap, Reading, Track }
+import ./gaps { Limits }
+import ./motion { Reading, Track }
 import ./windows { Window }
 
 pub type Samples = known(Track) | unavailable(why: Text)
 pub data Stretch { window: Window, samples: Samples }
 
-pub data Recording { max_gap: MaxGap, stretches: Map<Text, List<Stretch>> }
+pub data Recording { limits: Limits, stretches: Map<Text, List<Stretch>> }
 
 // The frame's motion around that instant was asked for, and its stretches are in order of time.
 pub spec fn Recording.covers(self, frame: Str, at: Moment) -> Bool {
@@ -22,7 +23,7 @@ pub spec fn serve(stretches: [Stretch], at: Moment) -> Bool {
 pub spec fn Recording.has_fault(self, frame: Str, at: Moment, fault: Fault) -> Bool {
   @stretches.get(frame) is some(stretches) and any stretch in stretches {
     stretch.window.serves(at) and match stretch.samples {
-      :known(track) => track.has_fault(at, @max_gap, fault)
+      :known(track) => track.has_fault(at, @limits.of(frame), fault)
       :unavailable(why) => fault == :motion_unavailable(why)
     }
   }
@@ -33,10 +34,10 @@ pub fn Recording.read(self, frame: Str, at: Moment) -> Reading {
   claim never panics
   claim if fails fault { @has_fault(frame, at, fault) }
 
-  // It reads that frame's own samples for that instant, with the run's limit on gaps.
+  // It reads that frame's own samples for that instant, with its own limit on gaps.
   claim every stretch in @stretches[frame] {
     if stretch.window.serves(at) {
-      if stretch.samples is :known(track) and track.read(at, @max_gap) returns reading {
+      if stretch.samples is :known(track) and track.read(at, @limits.of(frame)) returns reading {
         succeeds and identical(result, reading)
       } else {
         fails
@@ -45,7 +46,7 @@ pub fn Recording.read(self, frame: Str, at: Moment) -> Reading {
   }
 
   match @stretch(frame, at).samples {
-    :known(track) => track.read(at, @max_gap)
+    :known(track) => track.read(at, @limits.of(frame))
     :unavailable(why) => fail Fault.motion_unavailable(why)
   }
 }
