@@ -1,7 +1,7 @@
 // The server that has the dated measurements of how parts are mounted. API.md describes it.
 import json { Json }
 import web
-import ./mounts { Mount }
+import ./chain { Mount, Mounting }
 import ./service
 import ./wire { Finite, Name }
 
@@ -28,8 +28,10 @@ pub fn CalibrationServer.history(self, robot: Str, frame: Str) -> List<Mount> {
   records = service.get_list<MountRecord>(@api, "/mounts?robot={robot}&frame={frame}")
   records.map(record => Mount {
     id: record.id.value,
-    parent: record.parent.value,
-    pose: wire.to_pose(record.x, record.y, record.degrees),
+    value: Mounting {
+      parent: record.parent.value,
+      pose: wire.to_pose(record.x, record.y, record.degrees),
+    },
     valid_from: record.valid_from,
     valid_until: record.valid_until,
   })
@@ -37,8 +39,8 @@ pub fn CalibrationServer.history(self, robot: Str, frame: Str) -> List<Mount> {
 
 spec fn MountRecord.gives(self, mount: Mount) -> Bool {
   mount.id == @id.value
-    and mount.parent == @parent.value
+    and mount.value.parent == @parent.value
     and mount.valid_from == @valid_from
     and mount.valid_until == @valid_until
-    and wire.is_pose(mount.pose, @x, @y, @degrees)
+    and wire.is_pose(mount.value.pose, @x, @y, @degrees)
 }

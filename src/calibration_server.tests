@@ -12,8 +12,7 @@ test "a measurement is read with its dates" {
   expect mast_history(item) == [
     Mount {
       id: "m1",
-      parent: "base",
-      pose: Pose { x: 0.5, y: -1.0, heading: 90_000_000 },
+      value: Mounting { parent: "base", pose: Pose { x: 0.5, y: -1.0, heading: 90_000_000 } },
       valid_from: Moment.from_seconds(1),
       valid_until: Moment.from_seconds(2),
     },

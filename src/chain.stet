@@ -1,14 +1,17 @@
 // The links that led from a frame to the map at an instant.
+import ./dated { History, Measurement }
 import ./fault { BrokenLink, Fault }
-import ./mounts { Mount }
+import ./pose { Pose }
 
 pub const map_frame = "map"
 
-pub type History = known(List<Mount>) | unavailable(why: Text)
+// How a frame is fixed to its parent, and one measurement of that.
+pub data Mounting { parent: Text, pose: Pose }
+pub type Mount = Measurement<Mounting>
 
 // The frames that a run's sightings can lead to. `moving` has the parent of each one whose motion
 // was logged.
-pub data Rig { moving: Map<Text, Text>, fixed: Map<Text, History> }
+pub data Rig { moving: Map<Text, Text>, fixed: Map<Text, History<Mounting>> }
 
 // A moving link has no mount.
 pub data Link { frame: Text, parent: Text, mount: Mount? }
@@ -21,7 +24,7 @@ pub spec fn Rig.knows(self, frame: Str) -> Bool {
 pub spec fn Rig.has_parent(self, frame: Str, parent: Str) -> Bool {
   @moving.get(frame) == parent
     or (@fixed.get(frame) is some(:known(history))
-      and any mount in history { mount.parent == parent })
+      and any mount in history { mount.value.parent == parent })
 }
 
 // No chain from a frame that it knows can lead to one that it doesn't.
@@ -35,11 +38,9 @@ pub spec fn Rig.is_closed(self) -> Bool {
 pub spec fn Rig.had(self, link: Link, at: Moment) -> Bool {
   if link.mount is some(mount) {
     not @moving.has(link.frame)
-      and link.parent == mount.parent
-      and @fixed.get(link.frame) is some(:known(history))
-      and history.has(mount)
-      and mount.covers(at)
-      and mount.is_latest(history, at)
+      and link.parent == mount.value.parent
+      and @fixed.get(link.frame) is some(history)
+      and history.applies(mount, at)
   } else {
     @moving.get(link.frame) == link.parent
   }
@@ -61,11 +62,10 @@ pub spec fn Rig.is_path(self, links: [Link], start: Str, end: Str, at: Moment) -
 
 // The frame is fixed, and the fault is true of its calibrations at that instant.
 pub spec fn Rig.has_fault(self, frame: Str, at: Moment, fault: Fault) -> Bool {
-  not @moving.has(frame) and match @fixed.get(frame) {
-    some(:known(history)) => mounts.has_fault(history, at, fault)
-    some(:unavailable(why)) => fault == :calibration_unavailable(why)
-    none => false
-  }
+  not @moving.has(frame)
+    and @fixed.get(frame) is some(history)
+    and fault is :calibration(lapse)
+    and history.has_lapse(at, lapse)
 }
 
 // The chain from `start` gets as far as the named link, which has no calibration or closes a
@@ -145,13 +145,9 @@ fn Rig.link(self, frame: Str, at: Moment) -> Link {
 
   if @moving.get(frame) is some(parent) { return Link { frame, parent, mount: none } }
 
-  match @fixed.get(frame) else panic("every fixed frame that can be reached was looked up") {
-    :unavailable(why) => fail Fault.calibration_unavailable(why)
-    :known(history) => {
-      mount = mounts.valid_at(history, at)
-      Link { frame, parent: mount.parent, mount }
-    }
-  }
+  history = @fixed.get(frame) else panic("every fixed frame that can be reached was looked up")
+  mount = history.valid_at(at) catch lapse { fail Fault.calibration(lapse) }
+  Link { frame, parent: mount.value.parent, mount }
 }
 
 spec fn unpassed(frames: [Text], links: [Link]) -> Int {

@@ -1,13 +1,11 @@
-import ./pose { Pose }
-
 fn second(count: Int) -> Moment { Moment.from_seconds(count) }
 
 fn mount(parent: Str, start: Int) -> Mount {
-  pose = Pose { x: 0.0, y: 0.0, heading: 0 }
-  Mount { id: "{parent}-{start}", parent, pose, valid_from: second(start), valid_until: none }
+  value = Mounting { parent, pose: Pose { x: 0.0, y: 0.0, heading: 0 } }
+  Mount { id: "{parent}-{start}", value, valid_from: second(start), valid_until: none }
 }
 
-fn rig(mast: History) -> Rig {
+fn rig(mast: History<Mounting>) -> Rig {
   Rig {
     moving: Map.of_pairs([("camera", "mast"), ("base", "map")]),
     fixed: Map.of_pairs([("mast", mast)]),
@@ -30,14 +28,14 @@ test "the link without a calibration is named" {
   expect rig(:known([mount("base", 10)])).parents("camera", 9) fails BrokenLink {
     frame: "mast",
     parent: none,
-    fault: :no_calibration,
+    fault: :calibration(:none_begun),
   }
 }
 
 test "a history that couldn't be fetched only breaks the chains that need it" {
   expect rig(:unavailable("down")).parents("camera", 9) fails BrokenLink {
     frame: "mast",
-    fault: :calibration_unavailable("down"),
+    fault: :calibration(:unavailable("down")),
     ..,
   }
 

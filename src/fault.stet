@@ -6,19 +6,23 @@ pub type Fault =
   | half_turn(before: Moment, after: Moment)
   | conflicting_samples(at: Moment)
   | motion_unavailable(why: Text)
-  // Nothing had been measured yet, or ever.
-  | no_calibration
-  | expired_calibration(id: Text, at: Moment)
-  | conflicting_calibrations(id: Text, rival_id: Text)
-  | calibration_unavailable(why: Text)
+  | calibration(Lapse)
   // The link leads back to a frame that the chain has already passed.
   | circular
   // The position is too large for a floating-point number.
   | overflow
 
+// Why no dated measurement applies.
+pub type Lapse =
+  // Nothing had been measured yet, or ever.
+  | none_begun
+  | expired(id: Text, at: Moment)
+  | conflicting(id: Text, rival_id: Text)
+  | unavailable(why: Text)
+
 // The link may be fine, but a server didn't say.
 pub fn Fault.is_server_failure(self) -> Bool {
-  self is :motion_unavailable(_) | :calibration_unavailable(_)
+  self is :motion_unavailable(_) | :calibration(:unavailable(_))
 }
 
 // A link is named by its frame, which has one parent at a time. That's unknown without a

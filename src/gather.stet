@@ -1,11 +1,10 @@
 // Fetches what a run's sightings need. A call that fails is recorded where its answer would have
 // been, so it only costs the sightings that depend on it.
 import ./calibration_server { CalibrationServer }
-import ./chain { History, Rig }
+import ./chain { Mount, Rig }
 import ./gaps { Limits }
 import ./log_server { LogServer, Setup }
 import ./motion { MaxGap, Track }
-import ./mounts { Mount }
 import ./recording { Recording, Samples, Stretch, serve }
 import ./service { Answer }
 import ./sightings { Sighting }
@@ -142,7 +141,7 @@ fn parents_of(found: Rig, frame: Str) -> List<Text> {
   if found.moving.get(frame) is some(parent) { return [parent] }
 
   match found.fixed[frame] {
-    :known(history) => history.map(mount => mount.parent)
+    :known(history) => history.map(mount => mount.value.parent)
     :unavailable(_) => []
   }
 }

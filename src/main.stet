@@ -94,7 +94,7 @@ spec fn exit_code_for(verdicts: [Verdict]) -> Int {
 
   is_worth_rerun = any verdict in verdicts {
     verdict.outcome is :rejected(_, broken)
-      and broken.fault is :motion_unavailable(_) | :calibration_unavailable(_)
+      and broken.fault is :motion_unavailable(_) | :calibration(:unavailable(_))
   }
 
   if is_worth_rerun { 3 } else { 1 }

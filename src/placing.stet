@@ -158,7 +158,7 @@ spec fn overflows_at(broken: BrokenLink, start: Point, steps: [Step]) -> Bool {
 
 spec fn has_true_pose(step: Step, at: Moment, recording: Recording) -> Bool {
   if step.link.mount is some(mount) {
-    return identical(step.pose, mount.pose) and step.source == :calibration(mount.id)
+    return identical(step.pose, mount.value.pose) and step.source == :calibration(mount.id)
   }
 
   if not recording.covers(step.link.frame, at) { return false }
@@ -200,7 +200,7 @@ fn resolve(link: Link, at: Moment, recording: Recording) -> Step {
   }
 
   if link.mount is some(mount) {
-    return Step { link, pose: mount.pose, source: :calibration(mount.id) }
+    return Step { link, pose: mount.value.pose, source: :calibration(mount.id) }
   }
 
   reading = recording.read(link.frame, at) catch fault {

@@ -1,7 +1,7 @@
+import ./chain { Mount, Mounting }
 import ./fault { Fault }
 import ./gaps { Limits }
 import ./motion { Sample, Track }
-import ./mounts { Mount }
 import ./recording { Samples, Stretch }
 import ./windows { Window }
 
@@ -20,8 +20,7 @@ fn moves(start: Pose, end: Pose, end_epoch: Int = 0) -> Samples {
 fn lab_rig() -> Rig {
   mast = Mount {
     id: "m1",
-    parent: "base",
-    pose: posed(0.5, 0.0, 0),
+    value: Mounting { parent: "base", pose: posed(0.5, 0.0, 0) },
     valid_from: ms(0),
     valid_until: none,
   }

@@ -116,17 +116,17 @@ fn bad_record(code: Str, explanation: Str) -> Line {
 }
 
 table reason(fault: Fault) -> Str {
-  :gap(_, _)                      => "gap"
-  :reset(_, _)                    => "reset"
-  :half_turn(_, _)                => "half_turn"
-  :conflicting_samples(_)         => "conflicting_samples"
-  :motion_unavailable(_)          => "motion_unavailable"
-  :no_calibration                 => "no_calibration"
-  :expired_calibration(_, _)      => "expired_calibration"
-  :conflicting_calibrations(_, _) => "conflicting_calibrations"
-  :calibration_unavailable(_)     => "calibration_unavailable"
-  :circular                       => "circular"
-  :overflow                       => "overflow"
+  :gap(_, _)                       => "gap"
+  :reset(_, _)                     => "reset"
+  :half_turn(_, _)                 => "half_turn"
+  :conflicting_samples(_)          => "conflicting_samples"
+  :motion_unavailable(_)           => "motion_unavailable"
+  :calibration(:none_begun)        => "no_calibration"
+  :calibration(:expired(_, _))     => "expired_calibration"
+  :calibration(:conflicting(_, _)) => "conflicting_calibrations"
+  :calibration(:unavailable(_))    => "calibration_unavailable"
+  :circular                        => "circular"
+  :overflow                        => "overflow"
 }
 
 fn explain(fault: Fault) -> Text {
@@ -141,11 +141,11 @@ fn explain(fault: Fault) -> Text {
       "it made exactly half a turn between {before} and {after}, and could have gone either way"
     :conflicting_samples(at) => "the log has different samples for {at}"
     :motion_unavailable(why) => "its motion couldn't be fetched: {why}"
-    :no_calibration => "it isn't a moving frame, and had no calibration at that time"
-    :expired_calibration(id, at) => "calibration {id} expired at {at}"
-    :conflicting_calibrations(id, rival_id) =>
+    :calibration(:none_begun) => "it isn't a moving frame, and had no calibration at that time"
+    :calibration(:expired(id, at)) => "calibration {id} expired at {at}"
+    :calibration(:conflicting(id, rival_id)) =>
       "calibrations {id} and {rival_id} differ, but take effect at the same time"
-    :calibration_unavailable(why) => "its calibrations couldn't be fetched: {why}"
+    :calibration(:unavailable(why)) => "its calibrations couldn't be fetched: {why}"
     :circular => "it leads back into its own chain, which never reaches the map"
     :overflow => "it gives a position that's too large to work with"
   }

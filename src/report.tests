@@ -49,10 +49,10 @@ test "each fault has its own reason, and an explanation with its details" {
     (:half_turn(early, late), "half_turn", "half a turn between {early} and {late}"),
     (:conflicting_samples(late), "conflicting_samples", "different samples for {late}"),
     (:motion_unavailable("down"), "motion_unavailable", "motion couldn't be fetched: down"),
-    (:no_calibration, "no_calibration", "had no calibration"),
-    (:expired_calibration("m1", late), "expired_calibration", "m1 expired at {late}"),
-    (:conflicting_calibrations("m1", "m2"), "conflicting_calibrations", "m1 and m2 differ"),
-    (:calibration_unavailable("down"), "calibration_unavailable", "couldn't be fetched: down"),
+    (:calibration(:none_begun), "no_calibration", "had no calibration"),
+    (:calibration(:expired("m1", late)), "expired_calibration", "m1 expired at {late}"),
+    (:calibration(:conflicting("m1", "m2")), "conflicting_calibrations", "m1 and m2 differ"),
+    (:calibration(:unavailable("down")), "calibration_unavailable", "couldn't be fetched: down"),
     (:circular, "circular", "back into its own chain"),
     (:overflow, "overflow", "too large"),
   )

@@ -1,0 +1,80 @@
+// Which of a frame's dated measurements applied at an instant.
+import ./fault { Lapse }
+
+pub data Measurement<T> { id: Text, value: T, valid_from: Moment, valid_until: Moment? }
+
+// All the measurements of one thing, in any order.
+pub type History<T> = known(List<Measurement<T>>) | unavailable(why: Text)
+
+// Every other measurement that had taken effect by then is older than this one.
+spec fn Measurement.is_latest<T: Equal>(self, listed: [Measurement<T>], at: Moment) -> Bool {
+  every other in listed {
+    if @valid_from <= other.valid_from <= at { other == self }
+  }
+}
+
+// The measurement had begun, hadn't expired, and had neither a rival nor a successor.
+pub spec fn History.applies<T: Equal>(self, measurement: Measurement<T>, at: Moment) -> Bool {
+  self is :known(listed)
+    and listed.has(measurement)
+    and measurement.valid_from <= at
+    and not (measurement.valid_until is some(end) and end <= at)
+    and measurement.is_latest(listed, at)
+}
+
+// What the lapse says is true of the history at that instant.
+pub spec fn History.has_lapse<T: Equal>(self, at: Moment, lapse: Lapse) -> Bool {
+  match self {
+    :unavailable(why) => lapse == :unavailable(why)
+    :known(listed) => match lapse {
+      :none_begun => every each in listed { at < each.valid_from }
+      :expired(id, end) => any latest in listed {
+        latest.id == id
+          and latest.valid_from <= at
+          and latest.is_latest(listed, at)
+          and latest.valid_until == end
+          and end <= at
+      }
+      :conflicting(id, rival_id) => any latest in listed, rival in listed {
+        latest.id == id
+          and rival.id == rival_id
+          and rival != latest
+          and rival.valid_from == latest.valid_from
+          and latest.valid_from <= at
+          and every other in listed { not (latest.valid_from < other.valid_from <= at) }
+      }
+      :unavailable(_) => false
+    }
+  }
+}
+
+// A measurement replaces all older ones for good, so none of them comes back when it expires.
+pub fn History.valid_at<T: Equal + Copy>(self, at: Moment) -> Measurement<T> {
+  claim if succeeds { @applies(result, at) }
+  claim every good: Measurement<T> {
+    if @applies(good, at) { succeeds and result == good }
+  }
+
+  claim if fails lapse { @has_lapse(at, lapse) }
+
+  listed = match self {
+    :known(listed) => listed
+    :unavailable(why) => fail Lapse.unavailable(why)
+  }
+
+  latest = latest_begun(listed, at) else fail Lapse.none_begun
+  for rival in listed {
+    if rival.valid_from == latest.valid_from and rival != latest {
+      fail Lapse.conflicting(latest.id, rival.id)
+    }
+  }
+
+  if latest.valid_until is some(end) and end <= at { fail Lapse.expired(latest.id, end) }
+
+  latest
+}
+
+fn latest_begun<T>(listed: [Measurement<T>], at: Moment) -> read Measurement<T>? {
+  latest = try listed.max_by(each => (each.valid_from <= at, each.valid_from))
+  if latest.valid_from <= at { latest } else { none }
+}
