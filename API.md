@@ -40,3 +40,15 @@ a frame that has none. One applies from `valid_from` until just before a later o
 or its own optional `valid_until` if that's sooner.
 
     {"id": "m1", "parent": "base", "valid_from": "2027-01-01T00:00:00Z", "x": 0.5, "y": 0, "degrees": 0}
+
+`/clocks?robot=ROBOT&frame=FRAME&stamps=sightings` lists every measurement of the clock that stamps
+a frame's sightings, and with `stamps=motion`, of the one that stamps its samples. These are separate
+clocks, and are only asked about with `--clocks`. An empty list means that the clock is right, and a
+404 is a failure like any other.
+
+    {"id": "c1", "valid_from": "2027-01-05T10:00:00Z", "ahead_us": 40000}
+
+`ahead_us` is the stamp minus the true time, in whole microseconds with no exponent, up to a day
+either way. Anything else fails the list. A measurement applies as a mount's does. The dates of a
+sightings clock's are compared with the sighting's stamp, and those of a motion clock's with the
+true time.

@@ -1,7 +1,10 @@
-// The server that has the dated measurements of how parts are mounted. API.md describes it.
+// The server that has the dated measurements of how parts are mounted, and of their clocks. API.md
+// describes it.
 import json { Json }
 import web
 import ./chain { Mount, Mounting }
+import ./clocks { Offset }
+import ./fault { Stamps }
 import ./service
 import ./wire { Finite, Name }
 
@@ -43,4 +46,38 @@ spec fn MountRecord.gives(self, mount: Mount) -> Bool {
     and mount.valid_from == @valid_from
     and mount.valid_until == @valid_until
     and wire.is_pose(mount.value.pose, @x, @y, @degrees)
+}
+
+type AheadMicros = Int where -86_400_000_000 <= it <= 86_400_000_000
+
+data ClockRecord is Json {
+  id: Name,
+  valid_from: Moment,
+  valid_until: Moment?,
+  ahead_us: AheadMicros,
+}
+
+// As with a history of mounts, one bad measurement fails the call.
+pub fn CalibrationServer.clock(self, robot: Str, frame: Str, stamps: Stamps) -> List<Offset> {
+  claim if succeeds {
+    any service.get_list<ClockRecord>(_, _) returned records {
+      result.size == records.size and every i, record in records { record.gives(result[i]) }
+    }
+  }
+
+  records =
+    service.get_list<ClockRecord>(@api, "/clocks?robot={robot}&frame={frame}&stamps={stamps.name}")
+  records.map(record => Offset {
+    id: record.id.value,
+    value: record.ahead_us * 1us,
+    valid_from: record.valid_from,
+    valid_until: record.valid_until,
+  })
+}
+
+spec fn ClockRecord.gives(self, offset: Offset) -> Bool {
+  offset.id == @id.value
+    and offset.value.micros() == @ahead_us
+    and offset.valid_from == @valid_from
+    and offset.valid_until == @valid_until
 }

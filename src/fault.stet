@@ -20,6 +20,9 @@ pub type Lapse =
   | conflicting(id: Text, rival_id: Text)
   | unavailable(why: Text)
 
+// Each frame has two clocks, which are named for what they stamp.
+pub type Stamps = sightings | motion
+
 // The link may be fine, but a server didn't say.
 pub fn Fault.is_server_failure(self) -> Bool {
   self is :motion_unavailable(_) | :calibration(:unavailable(_))

@@ -1,0 +1,46 @@
+// How far ahead of the true time a frame's clock was.
+import ./dated { History, Measurement }
+import ./fault { Lapse }
+
+// Its value is the stamp minus the true time.
+pub type Offset = Measurement<Duration>
+
+// Either the clocks that stamp the frames' sightings, or those that stamp their motion. They're
+// trusted if they weren't to be asked about.
+pub type Clocks = trusted | measured(Map<Text, History<Duration>>)
+
+pub spec fn Clocks.knows(self, frame: Str) -> Bool {
+  self is :trusted or @history(frame) is not none
+}
+
+spec fn Clocks.history(self, frame: Str) -> History<Duration>? {
+  if self is :measured(histories) { histories.get(frame) } else { none }
+}
+
+spec fn Clocks.is_right(self, frame: Str) -> Bool {
+  self is :trusted or @history(frame) is some(:known([]))
+}
+
+// The offset applied to the frame's clock at that time. None stands for a clock that's right.
+pub spec fn Clocks.had(self, frame: Str, offset: Offset?, at: Moment) -> Bool {
+  measurement = offset else return @is_right(frame)
+  @history(frame) is some(history) and history.applies(measurement, at)
+}
+
+pub spec fn Clocks.has_lapse(self, frame: Str, at: Moment, lapse: Lapse) -> Bool {
+  not @is_right(frame) and @history(frame) is some(history) and history.has_lapse(at, lapse)
+}
+
+pub fn Clocks.offset(self, frame: Str, at: Moment) -> Offset? {
+  proved require @knows(frame)
+  claim never panics
+  claim if succeeds { @had(frame, result, at) }
+  claim if fails lapse { @has_lapse(frame, at, lapse) }
+  claim every good: Offset? {
+    if @had(frame, good, at) { succeeds and result == good }
+  }
+
+  :measured(histories) = self else return none
+  history = histories.get(frame) else panic("every clock that's needed was looked up")
+  if history is :known([]) { none } else { history.valid_at(at) }
+}
