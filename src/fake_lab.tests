@@ -16,12 +16,16 @@ pub data Measured is Json {
   degrees: F64,
 }
 
+pub data Timed is Json { id: Text, valid_from: Moment, valid_until: Moment? = none, ahead_us: Int }
+
 // The one run is "r1". By default its camera turns on a mast, and its base moves on the map.
 pub data Records {
   moving: Map<Text, Text> = Map.of_pairs([("camera", "mast"), ("base", "map")]),
   sightings: List<Seen> = [],
   samples: List<(Text, Sampled)> = [],
   mounts: List<(Text, Measured)> = [],
+  sighting_clocks: List<(Text, Timed)> = [],
+  motion_clocks: List<(Text, Timed)> = [],
   rewrite: Rewrite? = none,
   page_size: Int = 3,
   troubles: List<Trouble> = [],
@@ -38,6 +42,8 @@ pub type Scope =
   | stretch(start: Moment, end: Moment)
   // Every request for this frame's calibrations.
   | history(frame: Text)
+  // Every request for this clock's measurements.
+  | clock(frame: Text, stamps: Text)
   // Every call to a server for some time, once it has answered this many.
   | spell(peer: Text, earlier_calls: Size, length: Duration)
 
@@ -78,6 +84,8 @@ fn Lab.is_in(self, scope: Scope, request: PeerRequest) -> Bool {
       and time_in(request, "from") <= end
       and start <= time_in(request, "to")
     :history(frame) => request.route[1] == "mounts" and request.query["frame"] == frame
+    :clock(frame, stamps) =>
+      request.query.get("stamps") == stamps and request.query["frame"] == frame
     :spell(peer, earlier_calls, length) => request.peer == peer
       and @calls.filter(call => call.peer == peer).get(earlier_calls) is some(first)
       and request.at - first.at <= length
@@ -110,8 +118,16 @@ fn log_answer(records: Records, request: PeerRequest) -> FakeResponse {
 }
 
 fn calibration_answer(records: Records, request: PeerRequest) -> FakeResponse {
-  expect request.route == ["GET", "mounts"] and request.query["robot"] == "rover"
-  page(of_frame(records.mounts, request.query["frame"]), records.page_size, request)
+  expect request.query["robot"] == "rover"
+  (frame, size) = (request.query["frame"], records.page_size)
+  match (request.route, request.query.get("stamps")) {
+    (["GET", "mounts"], none) => page(of_frame(records.mounts, frame), size, request)
+    (["GET", "clocks"], some("sightings")) =>
+      page(of_frame(records.sighting_clocks, frame), size, request)
+    (["GET", "clocks"], some("motion")) =>
+      page(of_frame(records.motion_clocks, frame), size, request)
+    else => panic("the calibration server has no such route")
+  }
 }
 
 pub fn of_frame<T: Copy + Owned>(records: [(Text, T)], frame: Str) -> List<T> {

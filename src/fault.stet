@@ -7,6 +7,9 @@ pub type Fault =
   | conflicting_samples(at: Moment)
   | motion_unavailable(why: Text)
   | calibration(Lapse)
+  | clock(Stamps, Lapse)
+  // That measurement of the sighting's clock takes it out of the years 0000 to 9999.
+  | time_overflow(id: Text)
   // The link leads back to a frame that the chain has already passed.
   | circular
   // The position is too large for a floating-point number.
@@ -25,9 +28,9 @@ pub type Stamps = sightings | motion
 
 // The link may be fine, but a server didn't say.
 pub fn Fault.is_server_failure(self) -> Bool {
-  self is :motion_unavailable(_) | :calibration(:unavailable(_))
+  self is :motion_unavailable(_) | :calibration(:unavailable(_)) | :clock(_, :unavailable(_))
 }
 
 // A link is named by its frame, which has one parent at a time. That's unknown without a
-// calibration.
+// calibration, or if the sighting's own clock has the fault.
 pub data BrokenLink { frame: Text, parent: Text?, fault: Fault }

@@ -2,6 +2,9 @@
 // been, so it only costs the sightings that depend on it.
 import ./calibration_server { CalibrationServer }
 import ./chain { Mount, Rig }
+import ./clocks { Clocks, Offset }
+import ./dated { History }
+import ./fault { Stamps }
 import ./gaps { Limits }
 import ./log_server { LogServer, Setup }
 import ./motion { MaxGap, Track }
@@ -9,6 +12,44 @@ import ./recording { Recording, Samples, Stretch, serve }
 import ./service { Answer }
 import ./sightings { Sighting }
 import ./windows { Window }
+
+// The frames are all different.
+pub fn clocks(server: CalibrationServer, robot: Str, stamps: Stamps, frames: [Text]) -> Clocks {
+  claim every frame in frames { result.knows(frame) }
+
+  // Each frame has its own answer, and a failure is never taken for a clock that's right.
+  claim result is :measured(histories)
+    and any service.ask_each<Text, List<Offset>>(asked, _) returned answers {
+      asked == frames and every frame, history in histories {
+        any i, answer in answers {
+          asked.get(i) == frame and match answer {
+            :got(offsets) => history == :known(offsets)
+            :failed(failure) => history == :unavailable(failure.why)
+          }
+        }
+      }
+    }
+
+  answers = service.ask_each(frames, frame => {
+    claim if succeeds {
+      any CalibrationServer.clock(_, owner, asked, kind) returned offsets {
+        owner == robot and asked == frame and kind == stamps and result == offsets
+      }
+    }
+
+    server.clock(robot, frame, stamps)
+  })
+
+  var histories = Map<Text, History<Duration>>()
+  for i, answer in take answers {
+    histories[frames[i]] = match take answer {
+      :got(offsets) => :known(offsets)
+      :failed(failure) => :unavailable(failure.why)
+    }
+  }
+
+  :measured(histories)
+}
 
 // Works up from the sightings' frames, through every parent that each has ever had.
 pub fn rig(server: CalibrationServer, setup: Setup, sightings: [Sighting]) -> Rig {

@@ -1,19 +1,11 @@
 // The server that has each run's sightings and sampled motion. API.md describes it.
 import json { Json, RawJson }
-import time
 import web
 import ./motion { Sample, Track }
 import ./pose { Point }
 import ./service
 import ./sightings { Entry, Key, Roll, Sighting }
-import ./wire { Finite, Name }
-
-// These are the first and last times that RFC 3339 can write in UTC. An offset or a long gap can
-// reach beyond them.
-const earliest = Moment.from_ms(time.min_millis)
-const latest = Moment.from_ms(time.max_millis) + 999us
-
-type Writable = Moment where earliest <= it <= latest, "has to be in the years 0000 to 9999"
+import ./wire { Finite, Name, Writable }
 
 // One run's log.
 pub data LogServer { api: web.Client, run: Text }
@@ -133,7 +125,7 @@ pub fn LogServer.motion(self, frame: Str, start: Moment, end: Moment) -> Track {
   }))
 }
 
-fn nearest_writable(at: Moment) -> Writable { min(max(at, earliest), latest) }
+fn nearest_writable(at: Moment) -> Writable { min(max(at, wire.earliest), wire.latest) }
 
 spec fn SampleRecord.gives(self, sample: Sample) -> Bool {
   sample.at == @at and sample.epoch == @epoch and wire.is_pose(sample.pose, @x, @y, @degrees)

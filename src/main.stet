@@ -1,4 +1,4 @@
-// sightmap RUN [--max-gap [FRAME=]TIME]...
+// sightmap RUN [--max-gap [FRAME=]TIME]... [--clocks]
 //
 // LOG_URL and CALIBRATION_URL say where the two servers are.
 import cli
@@ -7,12 +7,14 @@ import io
 import settings
 import system
 import ./calibration_server { CalibrationServer }
+import ./clocks { Clocks }
 import ./gaps { DoesNotMove, Limits }
 import ./gather
 import ./log_server { LogServer }
 import ./placing { Verdict }
 import ./report
 import ./service
+import ./timing
 
 type RunName = Text where not it.is_empty(), "can't be empty"
 
@@ -23,6 +25,8 @@ data Options {
   // the longest time between two samples to interpolate across (500ms by default). With FRAME=,
   // it's for that moving frame alone
   max_gap: List<gaps.Choice>,
+  // correct each sensor's stamps by the calibration server's measurements of its clock
+  clocks: Bool,
 }
 
 Options is cli.Cli { run as "RUN", max_gap as "--max-gap [FRAME=]TIME" }
@@ -48,7 +52,12 @@ fn connect(run: Str) -> (LogServer, CalibrationServer) {
 
 // Fails only if there's no telling what the run's sightings are, or which robot made them, or if a
 // limit is for a frame that doesn't move.
-fn survey(log: LogServer, calibrations: CalibrationServer, limits: Limits) -> List<Verdict> {
+fn survey(
+  log: LogServer,
+  calibrations: CalibrationServer,
+  limits: Limits,
+  asks_clocks: Bool,
+) -> List<Verdict> {
   claim if succeeds {
     any LogServer.sightings(_) returned roll {
       result.map(verdict => verdict.key) == roll.entries.keys()
@@ -56,11 +65,22 @@ fn survey(log: LogServer, calibrations: CalibrationServer, limits: Limits) -> Li
   }
 
   // The verdicts are about what was fetched, and the limits on gaps are those that were asked for.
-  claim before placing.place_all(roll, rig, recording) {
+  claim before placing.place_all(roll, _, rig, recording) {
     recording.limits == limits
       and (any LogServer.sightings(_) returned fetched { identical(fetched, roll) })
       and (any gather.rig(_, _, _) returned fetched { identical(fetched, rig) })
       and any gather.recording(_, _, _) returned fetched { identical(fetched, recording) }
+  }
+
+  // With --clocks no clock is taken on trust, and without it none is asked for.
+  claim before placing.place_all(_, clocks, _, _) {
+    if asks_clocks {
+      any gather.clocks(_, _, stamps, _) returned fetched {
+        stamps is :sightings and identical(fetched, clocks)
+      }
+    } else {
+      clocks is :trusted and gather.clocks never called
+    }
   }
 
   claim if succeeds {
@@ -70,10 +90,17 @@ fn survey(log: LogServer, calibrations: CalibrationServer, limits: Limits) -> Li
   setup = log.setup()
   limits.check(setup.moving)
   roll = log.sightings()
-  sightings = roll.readable()
+  stamped = roll.readable()
+  clocks: Clocks = if asks_clocks {
+    gather.clocks(calibrations, setup.robot, :sightings, timing.frames_to_ask(stamped))
+  } else {
+    :trusted
+  }
+
+  sightings = timing.all_corrected(stamped, clocks)
   rig = gather.rig(calibrations, setup, sightings)
   recording = gather.recording(log, placing.instants_needed(sightings, rig), limits)
-  placing.place_all(roll, rig, recording)
+  placing.place_all(roll, clocks, rig, recording)
 }
 
 spec fn listing(verdicts: [Verdict]) -> [u8] {
@@ -94,7 +121,9 @@ spec fn exit_code_for(verdicts: [Verdict]) -> Int {
 
   is_worth_rerun = any verdict in verdicts {
     verdict.outcome is :rejected(_, broken)
-      and broken.fault is :motion_unavailable(_) | :calibration(:unavailable(_))
+      and broken.fault is :motion_unavailable(_)
+        | :calibration(:unavailable(_))
+        | :clock(_, :unavailable(_))
   }
 
   if is_worth_rerun { 3 } else { 1 }
@@ -122,7 +151,7 @@ fn summarize(verdicts: [Verdict]) -> u8 {
 
 fn main() -> u8 {
   // Unless output was lost, it's exactly one line for each verdict, and the exit code sums them up.
-  claim every survey(_, _, _) returned verdicts {
+  claim every survey(_, _, _, _) returned verdicts {
     if print_report failed _ {
       result == 5
     } else {
@@ -136,8 +165,10 @@ fn main() -> u8 {
     after cli.read<Options>(_, _, _, _, _) returned _ { survey returned _ }
   }
 
-  claim before survey(_, _, limits) {
-    any cli.read<Options>(_, _, _, _, _) returned options { limits.choices == options.max_gap }
+  claim before survey(_, _, limits, asks_clocks) {
+    any cli.read<Options>(_, _, _, _, _) returned options {
+      limits.choices == options.max_gap and asks_clocks == options.clocks
+    }
   }
 
   options = cli.read<Options>("sightmap") catch e { return cli.report(e) }
@@ -145,7 +176,12 @@ fn main() -> u8 {
     return io.report(Exit.bad_setting.code, "sightmap: {e}")
   }
 
-  verdicts = survey(log, calibrations, Limits { choices: options.max_gap }) catch e {
+  verdicts = survey(
+    log,
+    calibrations,
+    Limits { choices: options.max_gap },
+    options.clocks,
+  ) catch e {
     return match e {
       DoesNotMove(stray) => io.report(
         Exit.bad_setting.code,

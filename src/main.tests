@@ -6,7 +6,7 @@ import server/scenarios {
   Behavior, CommandResult, FakeResponse, PeerRequest, Peers, checkpoint, peer_address, run_command,
   set_peer, set_peer_behavior, wait,
 }
-import ./fake_lab { Lab, Measured, Records, Rewrite, Sampled, Scope, Seen, Trouble }
+import ./fake_lab { Lab, Measured, Records, Rewrite, Sampled, Scope, Seen, Timed, Trouble }
 import ./model { Asked, Expected, Used }
 
 with scenarios
@@ -505,7 +505,7 @@ test "a limit may be for a moving frame that no sighting needs" {
 
 test "the limits are read before the servers' addresses" {
   (options, complaint) = each<(Text, Text)>(
-    ("--max-gap odom=1s --max-gap 50ms", "LOG_URL"),
+    ("--max-gap odom=1s --max-gap 50ms --clocks", "LOG_URL"),
     ("--max-gap a=b=1s --max-gap a=b=2s", "LOG_URL"),
     ("--max-gap odom=0s", "max-gap"),
     ("--max-gap odom=5", "max-gap"),
@@ -515,6 +515,104 @@ test "the limits are read before the servers' addresses" {
   in_lab(Records {}, () => {
     result = run_command("LOG_URL= patrol {options}")
     expect result.exit_code == 2 and result.stdout == "" and result.stderr.contains(complaint)
+  })
+}
+
+// ## Clocks
+
+fn timed(id: Str, from_ms: Int, ahead_us: Int) -> Timed {
+  Timed { id, valid_from: cart_time(from_ms), ahead_us }
+}
+
+// The cart, with its camera's clock 40 ms ahead.
+fn early_cart(sightings: [Seen]) -> Records {
+  Records { ..cart(sightings), sighting_clocks: [("cam", timed("c1", 0, 40_000))] }
+}
+
+data Times is Json { at: Moment, seen: Moment?, clock: Text? }
+
+fn times(result: CommandResult) -> List<Times> {
+  result.stdout.lines().map(line => json.decode<Times>(line))
+}
+
+fn corrected(at_ms: Int, seen_ms: Int) -> Times {
+  Times { at: cart_time(at_ms), seen: cart_time(seen_ms), clock: "c1" }
+}
+
+fn uncorrected(at_ms: Int) -> Times { Times { at: cart_time(at_ms), seen: none, clock: none } }
+
+fn chains(result: CommandResult) -> List<List<Used>> {
+  result.stdout.lines().map(line => json.parse(line).at("chain").decode<List<Used>>())
+}
+
+// Each call for a clock so far, as "frame stamps".
+fn clocks_asked() -> List<Text> {
+  calls = Peers.calls.filter(call => call.route[1] == "clocks")
+  calls.map(call => "{call.query["frame"]} {call.query["stamps"]}")
+}
+
+test "a sighting is placed at its true instant, with that instant's calibration" {
+  in_lab(early_cart([from_cart("a", 2090), from_cart("b", 5020)]), () => {
+    result = run_command("r1 --clocks")
+    expect gist(result) == ["a 3.05 0", "b 5.98 0"] and result.exit_code == 0
+    expect times(result) == [corrected(2090, 2050), corrected(5020, 4980)]
+    expect chains(result)[1][0].calibration == "m1"
+  })
+}
+
+test "without --clocks, no clock is asked for or corrected" {
+  in_lab(early_cart([from_cart("a", 2090), from_cart("b", 5020)]), () => {
+    result = run_command("r1")
+    expect gist(result) == ["a 3.09 0", "b 7.02 0"] and clocks_asked().is_empty()
+    expect times(result) == [uncorrected(2090), uncorrected(5020)]
+  })
+}
+
+test "a fault in a sighting's own clock names only its frame, and nothing more is asked" {
+  c1 = timed("c1", 0, 40_000)
+  (listed, reason, exit_code) = each<(List<Timed>, Text, Int)>(
+    ([Timed { ..c1, valid_until: cart_time(2090) }], "expired_clock", 1),
+    ([timed("c1", 3000, 40_000)], "no_clock", 1),
+    ([c1, timed("c2", 0, 50_000)], "conflicting_clocks", 1),
+    ([timed("c1", 0, 777)], "clock_unavailable", 3),
+  )
+  records = Records {
+    ..cart([from_cart("a", 2090)]),
+    sighting_clocks: listed.map(measurement => ("cam", measurement)),
+    rewrite: Rewrite { route: "clocks", original: "777", replacement: "0.5" },
+  }
+
+  in_lab(records, () => {
+    result = run_command("r1 --clocks")
+    expect gist(result) == ["a {reason} cam"] and result.exit_code == exit_code
+    expect result.stdout.contains(`"link":{"frame":"cam"},`)
+    expect result.stdout.contains("sightings clock") and times(result) == [uncorrected(2090)]
+    expect Peers.calls.map(call => call.route[1]) == ["rig", "sightings", "clocks"]
+  })
+}
+
+test "a true instant outside the years 0000 to 9999 is an overflow of the sighting's own clock" {
+  (edge, outward) =
+    each<(Text, Int)>(("0000-01-01T00:00:00Z", -1), ("9999-12-31T23:59:59.999999Z", 1))
+  last = time.parse(edge) else panic("it's a time")
+  at = last - outward * 1s
+  excess = each(0, 1)
+  clock = Timed { id: "c1", valid_from: at, ahead_us: -outward * (1_000_000 + excess) }
+  records = Records {
+    sightings: [Seen { ..ahead("a", 0, "base"), at }],
+    samples: [still(last)],
+    sighting_clocks: [("base", clock)],
+  }
+
+  in_lab(records, () => {
+    result = run_command("r1 --clocks")
+    if excess == 0 {
+      expect gist(result) == ["a 2 0"] and times(result)[0].seen == last
+    } else {
+      expect gist(result) == ["a overflow base"] and result.exit_code == 1
+      expect result.stdout.contains(`"link":{"frame":"base"},`)
+      expect times(result) == [Times { at, seen: none, clock: none }]
+    }
   })
 }
 

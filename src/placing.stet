@@ -1,9 +1,11 @@
 // Carries each sighting along its chain to the map.
 import ./chain { Link, Rig }
+import ./clocks { Clocks }
 import ./fault { BrokenLink }
 import ./pose { Point, Pose }
 import ./recording { Recording }
 import ./sightings { Entry, Key, Roll, Sighting }
+import ./timing { Correction }
 
 // A link, and where its frame was at the instant.
 pub data Step { link: Link, pose: Pose, source: Source }
@@ -17,7 +19,8 @@ pub type Outcome =
   | unreadable(why: Text)
   | disputed
 
-pub data Verdict { key: Key, outcome: Outcome }
+// The outcome has the sighting as the log stamped it.
+pub data Verdict { key: Key, outcome: Outcome, correction: Correction? = none }
 
 // The sighting has a whole chain, and the frame is one of its moving links.
 pub spec fn needs_motion(sighting: Sighting, rig: Rig, frame: Str) -> Bool {
@@ -27,7 +30,7 @@ pub spec fn needs_motion(sighting: Sighting, rig: Rig, frame: Str) -> Bool {
   }
 }
 
-// The instants at which each moving frame's pose is needed.
+// The true instants at which each moving frame's pose is needed, for these corrected sightings.
 pub fn instants_needed(sightings: [Sighting], rig: Rig) -> Map<Text, List<Moment>> {
   proved require rig.is_closed() and every sighting in sightings { rig.knows(sighting.frame) }
   claim every sighting in sightings {
@@ -68,15 +71,18 @@ pub spec fn lists(instants: Map<Text, List<Moment>>, frame: Str, at: Moment) -> 
 }
 
 // All that placing the sighting can need was asked for, whatever the servers answered.
-pub spec fn was_fetched(sighting: Sighting, rig: Rig, recording: Recording) -> Bool {
-  rig.is_closed() and rig.knows(sighting.frame) and every frame: Text {
-    if needs_motion(sighting, rig, frame) { recording.covers(frame, sighting.at) }
+spec fn is_ready(sighting: Sighting, clocks: Clocks, rig: Rig, recording: Recording) -> Bool {
+  timing.was_fetched(sighting, clocks) and every correction: Correction? {
+    if timing.is_true(correction, sighting, clocks) {
+      was_fetched(timing.corrected(sighting, correction), rig, recording)
+    }
   }
 }
 
-pub fn place_all(roll: Roll, rig: Rig, recording: Recording) -> List<Verdict> {
+// `clocks` are those that stamp sightings.
+pub fn place_all(roll: Roll, clocks: Clocks, rig: Rig, recording: Recording) -> List<Verdict> {
   proved require every _, entry in roll.entries {
-    if entry is :seen(sighting) { was_fetched(sighting, rig, recording) }
+    if entry is :seen(sighting) { is_ready(sighting, clocks, rig, recording) }
   }
 
   claim never panics
@@ -84,38 +90,68 @@ pub fn place_all(roll: Roll, rig: Rig, recording: Recording) -> List<Verdict> {
   // Every sighting appears once.
   claim result.map(verdict => verdict.key) == roll.entries.keys()
   claim every verdict in result {
-    is_right(verdict.outcome, roll.entries[verdict.key], rig, recording)
+    is_right(verdict, roll.entries[verdict.key], clocks, rig, recording)
   }
 
-  roll.entries.map((key, entry) => Verdict { key, outcome: judge(entry, rig, recording) })
+  roll.entries.map((key, entry) => judge(key, entry, clocks, rig, recording))
 }
 
-fn judge(entry: Entry, rig: Rig, recording: Recording) -> Outcome {
-  proved require if entry is :seen(sighting) { was_fetched(sighting, rig, recording) }
-  claim is_right(result, entry, rig, recording)
+fn judge(key: Key, entry: Entry, clocks: Clocks, rig: Rig, recording: Recording) -> Verdict {
+  proved require if entry is :seen(sighting) { is_ready(sighting, clocks, rig, recording) }
+  claim result.key == key and is_right(result, entry, clocks, rig, recording)
 
   match entry {
-    :unreadable(why) => :unreadable(why)
-    :disputed => :disputed
+    :unreadable(why) => Verdict { key, outcome: :unreadable(why) }
+    :disputed => Verdict { key, outcome: :disputed }
     :seen(sighting) => {
-      placement = place(sighting, rig, recording) catch broken {
-        return :rejected(sighting, broken)
+      correction = timing.correction(sighting, clocks) catch fault {
+        broken = BrokenLink { frame: sighting.frame, parent: none, fault }
+        return Verdict { key, outcome: :rejected(sighting, broken) }
       }
 
-      :placed(sighting, placement)
+      placement = place(timing.corrected(sighting, correction), rig, recording) catch broken {
+        return Verdict { key, outcome: :rejected(sighting, broken), correction }
+      }
+
+      Verdict { key, outcome: :placed(sighting, placement), correction }
     }
   }
 }
 
-pub spec fn is_right(outcome: Outcome, entry: Entry, rig: Rig, recording: Recording) -> Bool {
-  match outcome {
-    :placed(sighting, placement) =>
-      identical(entry, :seen(sighting)) and is_sound(placement, sighting, rig, recording)
+pub spec fn is_right(
+  verdict: Verdict,
+  entry: Entry,
+  clocks: Clocks,
+  rig: Rig,
+  recording: Recording,
+) -> Bool {
+  match verdict.outcome {
+    :placed(sighting, placement) => identical(entry, :seen(sighting))
+      and timing.is_true(verdict.correction, sighting, clocks)
+      and is_sound(placement, timing.corrected(sighting, verdict.correction), rig, recording)
     :rejected(sighting, broken) => identical(entry, :seen(sighting))
-      and is_broken(broken, sighting, rig, recording)
-      and (broken.fault is :overflow or not has_good_chain(sighting, rig, recording))
-    :unreadable(why) => entry == :unreadable(why)
-    :disputed => entry is :disputed
+      and if timing.is_true(verdict.correction, sighting, clocks) {
+        seen = timing.corrected(sighting, verdict.correction)
+        is_broken(broken, seen, rig, recording)
+          and (broken.fault is :overflow or not has_good_chain(seen, rig, recording))
+      } else {
+        verdict.correction is none
+          and broken.frame == sighting.frame
+          and broken.parent is none
+          and timing.has_fault(sighting, clocks, broken.fault)
+          and every correction: Correction? { not timing.is_true(correction, sighting, clocks) }
+      }
+    :unreadable(why) => entry == :unreadable(why) and verdict.correction is none
+    :disputed => entry is :disputed and verdict.correction is none
+  }
+}
+
+// From here on, a sighting's `at` is its true instant.
+
+// Its chain's calibrations and motion were asked for.
+spec fn was_fetched(sighting: Sighting, rig: Rig, recording: Recording) -> Bool {
+  rig.is_closed() and rig.knows(sighting.frame) and every frame: Text {
+    if needs_motion(sighting, rig, frame) { recording.covers(frame, sighting.at) }
   }
 }
 

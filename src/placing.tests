@@ -63,7 +63,7 @@ test "the broken link is named, even at the far end of the chain" {
     (:unavailable("down"), :motion_unavailable("down")),
   )
   broken = BrokenLink { frame: "base", parent: "map", fault }
-  expect judge(:seen(ahead("camera", 50)), lab_rig(), with_base(base))
+  expect judge(:id("a"), :seen(ahead("camera", 50)), :trusted, lab_rig(), with_base(base)).outcome
     == :rejected(ahead("camera", 50), broken)
 }
 
@@ -76,6 +76,6 @@ test "entries that can't be placed keep their places" {
   var roll = Roll()
   roll.add(:record("7"), :unreadable("not an object"))
   roll.add(:id("a"), :seen(ahead("map", 0)))
-  verdicts = place_all(roll, lab_rig(), with_base(:unavailable("down")))
+  verdicts = place_all(roll, :trusted, lab_rig(), with_base(:unavailable("down")))
   expect verdicts.map(verdict => verdict.outcome) is [:unreadable(_), :placed(_, _)]
 }

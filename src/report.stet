@@ -13,6 +13,8 @@ data Line {
   status: Status,
   label: Text? = none,
   at: Moment? = none,
+  seen: Moment? = none,
+  clock: Text? = none,
   frame: Text? = none,
   x: F64? = none,
   y: F64? = none,
@@ -47,7 +49,8 @@ spec fn Line.tells(self, verdict: Verdict) -> Bool {
   }
 
   is_refusal = @status is :rejected and @x is none and @y is none and @chain is none
-  is_named and match verdict.outcome {
+  is_timed = @seen == verdict.correction?.seen and @clock == verdict.correction?.clock
+  is_named and is_timed and match verdict.outcome {
     :placed(_, placement) => @status is :placed
       and identical(@x, some(to_micrometre(placement.point.x)))
       and identical(@y, some(to_micrometre(placement.point.y)))
@@ -64,7 +67,7 @@ spec fn Line.tells(self, verdict: Verdict) -> Bool {
 fn fields_of(verdict: Verdict) -> Line {
   claim result.tells(verdict)
 
-  unnamed = match verdict.outcome {
+  var fields = match verdict.outcome {
     :placed(sighting, placement) => placed(sighting, placement)
     :rejected(sighting, broken) => rejected(sighting, broken)
     :unreadable(why) => bad_record("unreadable_sighting", "the log's record can't be read: {why}")
@@ -72,9 +75,11 @@ fn fields_of(verdict: Verdict) -> Line {
   }
 
   match verdict.key {
-    :id(id) => Line { ..unnamed, id }
-    :record(record) => Line { ..unnamed, record }
+    :id(id) => fields.id = id
+    :record(record) => fields.record = record
   }
+
+  Line { ..fields, seen: verdict.correction?.seen, clock: verdict.correction?.clock }
 }
 
 fn about(sighting: Sighting, status: Status) -> Line {
@@ -125,8 +130,12 @@ table reason(fault: Fault) -> Str {
   :calibration(:expired(_, _))     => "expired_calibration"
   :calibration(:conflicting(_, _)) => "conflicting_calibrations"
   :calibration(:unavailable(_))    => "calibration_unavailable"
+  :clock(_, :none_begun)           => "no_clock"
+  :clock(_, :expired(_, _))        => "expired_clock"
+  :clock(_, :conflicting(_, _))    => "conflicting_clocks"
+  :clock(_, :unavailable(_))       => "clock_unavailable"
   :circular                        => "circular"
-  :overflow                        => "overflow"
+  :overflow or :time_overflow(_)   => "overflow"
 }
 
 fn explain(fault: Fault) -> Text {
@@ -146,6 +155,15 @@ fn explain(fault: Fault) -> Text {
     :calibration(:conflicting(id, rival_id)) =>
       "calibrations {id} and {rival_id} differ, but take effect at the same time"
     :calibration(:unavailable(why)) => "its calibrations couldn't be fetched: {why}"
+    :clock(stamps, :none_begun) => "its {stamps.name} clock hadn't been measured yet at that time"
+    :clock(stamps, :expired(id, at)) =>
+      "measurement {id} of its {stamps.name} clock expired at {at}"
+    :clock(stamps, :conflicting(id, rival_id)) =>
+      "measurements {id} and {rival_id} of its {stamps.name} clock differ, but begin together"
+    :clock(stamps, :unavailable(why)) =>
+      "the measurements of its {stamps.name} clock couldn't be fetched: {why}"
+    :time_overflow(id) =>
+      "measurement {id} of its sightings clock gives a time outside the years 0000 to 9999"
     :circular => "it leads back into its own chain, which never reaches the map"
     :overflow => "it gives a position that's too large to work with"
   }

@@ -53,6 +53,15 @@ test "each fault has its own reason, and an explanation with its details" {
     (:calibration(:expired("m1", late)), "expired_calibration", "m1 expired at {late}"),
     (:calibration(:conflicting("m1", "m2")), "conflicting_calibrations", "m1 and m2 differ"),
     (:calibration(:unavailable("down")), "calibration_unavailable", "couldn't be fetched: down"),
+    (:clock(:sightings, :none_begun), "no_clock", "sightings clock hadn't been measured"),
+    (:clock(:motion, :expired("c1", late)), "expired_clock", "c1 of its motion clock expired"),
+    (:clock(:motion, :conflicting("a", "b")), "conflicting_clocks", "a and b of its motion clock"),
+    (
+      :clock(:motion, :unavailable("x")),
+      "clock_unavailable",
+      "motion clock couldn't be fetched: x",
+    ),
+    (:time_overflow("c1"), "overflow", "c1 of its sightings clock"),
     (:circular, "circular", "back into its own chain"),
     (:overflow, "overflow", "too large"),
   )

@@ -1,5 +1,6 @@
 // Values that both servers send.
 import json { Json, RawJson }
+import time
 import ./angle
 import ./pose { Pose }
 
@@ -23,6 +24,13 @@ pub Exact<T: Json + Owned> is StandIn {
 }
 
 pub type Name = Exact<Text> where not it.value.is_empty(), "can't be empty"
+
+// These are the first and last times that RFC 3339 can write in UTC. An offset or a long gap can
+// reach beyond them.
+pub const earliest = Moment.from_ms(time.min_millis)
+pub const latest = Moment.from_ms(time.max_millis) + 999us
+
+pub type Writable = Moment where earliest <= it <= latest, "has to be in the years 0000 to 9999"
 
 // The JSON reader takes "NaN" and "Infinity" for floats.
 pub type Finite = F64 where it.is_finite(), "has to be finite"

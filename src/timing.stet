@@ -1,0 +1,92 @@
+// When each sighting was truly seen.
+import ./chain
+import ./clocks { Clocks, Offset }
+import ./fault { Fault }
+import ./sightings { Sighting }
+import ./wire
+
+// The true instant, and the id of the measurement that gave it.
+pub data Correction { seen: Moment, clock: Text }
+
+// A sighting in the map's own frame is placed whenever it was seen.
+pub fn frames_to_ask(sightings: [Sighting]) -> List<Text> {
+  var frames = Set<Text>()
+  for sighting in sightings {
+    if sighting.frame != chain.map_frame { frames.add(sighting.frame) }
+  }
+
+  frames.keys()
+}
+
+pub spec fn was_fetched(sighting: Sighting, clocks: Clocks) -> Bool {
+  sighting.frame == chain.map_frame or clocks.knows(sighting.frame)
+}
+
+// The stamp is corrected once, by the measurement that was valid at the stamp, or needs none.
+pub spec fn is_true(correction: Correction?, sighting: Sighting, clocks: Clocks) -> Bool {
+  if sighting.frame == chain.map_frame { return correction is none }
+
+  made = correction else return clocks.had(sighting.frame, none, sighting.at)
+  wire.earliest <= made.seen <= wire.latest and any offset: Offset {
+    clocks.had(sighting.frame, offset, sighting.at)
+      and made.clock == offset.id
+      and made.seen == sighting.at - offset.value
+  }
+}
+
+// The fault is true of the clock that stamped the sighting.
+pub spec fn has_fault(sighting: Sighting, clocks: Clocks, fault: Fault) -> Bool {
+  sighting.frame != chain.map_frame and match fault {
+    :clock(:sightings, lapse) => clocks.has_lapse(sighting.frame, sighting.at, lapse)
+    :time_overflow(id) => any offset: Offset {
+      clocks.had(sighting.frame, offset, sighting.at)
+        and offset.id == id
+        and not (wire.earliest <= sighting.at - offset.value <= wire.latest)
+    }
+    else => false
+  }
+}
+
+pub fn correction(sighting: Sighting, clocks: Clocks) -> Correction? {
+  proved require was_fetched(sighting, clocks)
+  claim if succeeds { is_true(result, sighting, clocks) }
+  claim if fails fault { has_fault(sighting, clocks, fault) }
+  claim every good: Correction? {
+    if is_true(good, sighting, clocks) { succeeds and result == good }
+  }
+
+  if sighting.frame == chain.map_frame { return none }
+
+  offset = try (clocks.offset(sighting.frame, sighting.at) catch lapse {
+    fail Fault.clock(:sightings, lapse)
+  })
+
+  seen = wire.Writable.of(sighting.at - offset.value) else fail Fault.time_overflow(offset.id)
+  Correction { seen, clock: offset.id }
+}
+
+// The sighting as a right clock would have stamped it.
+pub fn corrected(sighting: Sighting, correction: Correction?) -> Sighting {
+  claim identical(result, Sighting { ..sighting, at: result.at })
+  claim result.at == if correction is some(made) { made.seen } else { sighting.at }
+
+  Sighting { ..sighting, at: correction?.seen else sighting.at }
+}
+
+// Those whose clock has a fault are left out, since they need nothing more.
+pub fn all_corrected(take sightings: List<Sighting>, clocks: Clocks) -> List<Sighting> {
+  proved require every sighting in sightings { was_fetched(sighting, clocks) }
+  claim every sighting in old sightings {
+    every good: Correction? {
+      if is_true(good, sighting, clocks) {
+        any listed in result { identical(listed, corrected(sighting, good)) }
+      }
+    }
+  }
+
+  if clocks is :trusted { return sightings }
+
+  sightings.filter_map(sighting => {
+    corrected(sighting, correction(sighting, clocks) catch _ { return none })
+  })
+}
