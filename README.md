@@ -16,6 +16,20 @@ It may be repeated, and `FRAME=TIME`, split at the last `=`, is for that moving 
 `--max-gap odom=1s --max-gap 50ms`, in either order, allows 1 s for `odom` and 50 ms for the others.
 Of two for one frame, or two bare ones, the last wins.
 
+## Clocks
+With `--clocks`, the calibration server is also asked how far ahead each sensor's clock was. A frame
+has two, which are separate: one stamps its sightings, and the other its motion. An empty list of
+measurements means that a clock is right, and a sighting in `map` needs none.
+1. A sighting's true instant is its `at` minus the `ahead_us` that's valid at `at`.
+2. Its chain and calibrations are those of the true instant.
+3. Each moving link is read at the true instant plus the `ahead_us` of its own motion clock that's
+   valid at the true instant. The rules on gaps, resets and turns apply there.
+4. The stamp of each sample that's used, minus that same `ahead_us`, has to fall while that
+   measurement applies.
+
+Stamps that a clock repeats by stepping back can't be told apart. A sighting or a sample with such a
+stamp may be taken for one from the other side of the step, with no warning.
+
 ## The report
 Standard output has a line of JSON for each sighting, in the log's order, and standard error has
 the counts. A placed one has `x` and `y` on the map, in metres, and a `chain` with the calibration
@@ -25,16 +39,24 @@ an `explanation`. Here are two, shortened:
     {"id":"s3","status":"placed",…,"x":3,"y":4.000001,"chain":[…,{"frame":"mast","parent":"base","calibration":"m2"},…]}
     {"id":"s1","status":"rejected",…,"link":{"frame":"base","parent":"map"},"reason":"reset","explanation":"base -> map: its position was reset between …"}
 
+`at`, `samples` and the sample times in explanations are as the log stamped them. If a measurement
+corrected the sighting's time, its line, placed or rejected, has the true instant in `seen` and the
+measurement's id in `clock`. A link in `chain` has `clock` likewise. A fault in the sighting's own
+clock has only its frame in `link`, and one in a motion clock has the parent too. The explanation
+says which clock it is.
+
 | Reason | What's wrong |
 |-|-|
 | `gap` | The samples around the instant are too far apart, or one side has none |
 | `reset` | The position was reset between them |
 | `half_turn` | They face exactly opposite ways, so there's no short way around |
 | `no_calibration`, `expired_calibration` | No measurement was valid at the instant |
-| `conflicting_samples`, `conflicting_calibrations` | Two different ones have the same time |
+| `conflicting_samples`, `conflicting_calibrations`, `conflicting_clocks` | Two different ones have the same time |
+| `no_clock`, `expired_clock` | The clock has measurements, but none was valid then |
+| `clock_change` | One of the samples is from before the link's clock measurement began, or after it ended |
 | `circular` | The chain goes in a circle |
-| `overflow` | The position is too large for a floating-point number |
-| `motion_unavailable`, `calibration_unavailable` | A server failed, or its answer can't be read |
+| `overflow` | The position is too large for a floating-point number, or the true instant is outside the years 0000 to 9999 |
+| `motion_unavailable`, `calibration_unavailable`, `clock_unavailable` | A server failed, or its answer can't be read |
 | `unreadable_sighting`, `conflicting_sightings` | The sighting's own record is bad, or its id has different records. These have no `link` |
 
 | Exit code | Meaning |
@@ -56,9 +78,10 @@ with 10,000.
 ## When a server fails
 A failed request costs only the sightings that needed it, within these limits:
 - If an otherwise healthy server is busy or refuses connections for up to 5 s, no sighting is lost.
-- The rest of a frame's motion, or of a round of calibrations, goes unasked only after its calls
-  have found the server down or busy for 60 s, with no good answer in between. Those sightings say
-  that they weren't asked for. (The sighted frames are one round, their parents the next, and so on.)
+- The rest of a frame's motion, or of a round of calibrations or clocks, goes unasked only after its
+  calls have found the server down or busy for 60 s, with no good answer in between. Those sightings
+  say that they weren't asked for. (The sighted frames are one round, their parents the next, and so
+  on. The sightings clocks are a round, and so are the motion clocks.)
 - If the server stays down or hangs, that frame or round is over within three minutes.
 
 An outage can't always be told from a very long bad stretch of the log. One that takes over 60 s to

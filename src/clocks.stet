@@ -44,3 +44,29 @@ pub fn Clocks.offset(self, frame: Str, at: Moment) -> Offset? {
   history = histories.get(frame) else panic("every clock that's needed was looked up")
   if history is :known([]) { none } else { history.valid_at(at) }
 }
+
+// What the clock showed at that true instant.
+pub fn stamp(offset: Offset?, at: Moment) -> Moment {
+  claim result == if offset is some(measurement) { at + measurement.value } else { at }
+
+  at + (offset?.value else 0s)
+}
+
+// The instants at which the clock has a fault are left out, since no motion is read for them.
+pub fn Clocks.stamps(self, frame: Str, instants: [Moment]) -> List<Moment> {
+  proved require @knows(frame)
+  claim every at in instants {
+    every offset: Offset? {
+      if @had(frame, offset, at) { result.has(stamp(offset, at)) }
+    }
+  }
+
+  instants.filter_map(at => stamp(@offset(frame, at) catch _ { return none }, at))
+}
+
+pub fn Clocks.applies(self, frame: Str, offset: Offset, at: Moment) -> Bool {
+  proved require @knows(frame)
+  claim result == @had(frame, offset, at)
+
+  (@offset(frame, at) catch _ { return false }) == offset
+}

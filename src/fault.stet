@@ -8,6 +8,8 @@ pub type Fault =
   | motion_unavailable(why: Text)
   | calibration(Lapse)
   | clock(Stamps, Lapse)
+  // That measurement of the motion clock didn't apply when one of these samples was taken.
+  | clock_change(id: Text, before: Moment, after: Moment)
   // That measurement of the sighting's clock takes it out of the years 0000 to 9999.
   | time_overflow(id: Text)
   // The link leads back to a frame that the chain has already passed.

@@ -187,22 +187,25 @@ fn parents_of(found: Rig, frame: Str) -> List<Text> {
   }
 }
 
+// The instants are true ones, and `motion_clocks` has the clock of each of their frames.
 pub fn recording(
   server: LogServer,
   instants: Map<Text, List<Moment>>,
+  motion_clocks: Clocks,
   limits: Limits,
 ) -> Recording {
-  claim result.limits == limits
+  proved require every frame, _ in instants { motion_clocks.knows(frame) }
+  claim result.limits == limits and identical(result.clocks, motion_clocks)
   claim every frame, times in instants {
     every at in times { result.covers(frame, at) }
   }
 
   var stretches = Map<Text, List<Stretch>>()
   for frame, times in instants {
-    stretches[frame] = motion(server, frame, times, limits.of(frame))
+    stretches[frame] = motion(server, frame, motion_clocks.stamps(frame, times), limits.of(frame))
   }
 
-  Recording { limits, stretches }
+  Recording { limits, clocks: motion_clocks, stretches }
 }
 
 fn motion(server: LogServer, frame: Str, times: [Moment], max_gap: MaxGap) -> List<Stretch> {

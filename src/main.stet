@@ -69,17 +69,20 @@ fn survey(
     recording.limits == limits
       and (any LogServer.sightings(_) returned fetched { identical(fetched, roll) })
       and (any gather.rig(_, _, _) returned fetched { identical(fetched, rig) })
-      and any gather.recording(_, _, _) returned fetched { identical(fetched, recording) }
+      and any gather.recording(_, _, _, _) returned fetched { identical(fetched, recording) }
   }
 
   // With --clocks no clock is taken on trust, and without it none is asked for.
-  claim before placing.place_all(_, clocks, _, _) {
+  claim before placing.place_all(_, sighting_clocks, _, recording) {
     if asks_clocks {
-      any gather.clocks(_, _, stamps, _) returned fetched {
-        stamps is :sightings and identical(fetched, clocks)
-      }
+      (any gather.clocks(_, _, stamps, _) returned fetched {
+        stamps is :sightings and identical(fetched, sighting_clocks)
+      })
+        and any gather.clocks(_, _, stamps, _) returned fetched {
+          stamps is :motion and identical(fetched, recording.clocks)
+        }
     } else {
-      clocks is :trusted and gather.clocks never called
+      sighting_clocks is :trusted and recording.clocks is :trusted and gather.clocks never called
     }
   }
 
@@ -91,16 +94,23 @@ fn survey(
   limits.check(setup.moving)
   roll = log.sightings()
   stamped = roll.readable()
-  clocks: Clocks = if asks_clocks {
+  sighting_clocks: Clocks = if asks_clocks {
     gather.clocks(calibrations, setup.robot, :sightings, timing.frames_to_ask(stamped))
   } else {
     :trusted
   }
 
-  sightings = timing.all_corrected(stamped, clocks)
+  sightings = timing.all_corrected(stamped, sighting_clocks)
   rig = gather.rig(calibrations, setup, sightings)
-  recording = gather.recording(log, placing.instants_needed(sightings, rig), limits)
-  placing.place_all(roll, clocks, rig, recording)
+  instants = placing.instants_needed(sightings, rig)
+  motion_clocks: Clocks = if asks_clocks {
+    gather.clocks(calibrations, setup.robot, :motion, instants.keys())
+  } else {
+    :trusted
+  }
+
+  recording = gather.recording(log, instants, motion_clocks, limits)
+  placing.place_all(roll, sighting_clocks, rig, recording)
 }
 
 spec fn listing(verdicts: [Verdict]) -> [u8] {

@@ -616,6 +616,109 @@ test "a true instant outside the years 0000 to 9999 is an overflow of the sighti
   })
 }
 
+// The early cart, with its base's motion clock 3 s ahead.
+fn skewed_cart(sightings: [Seen]) -> Records {
+  Records { ..early_cart(sightings), motion_clocks: [("base", timed("b1", 0, 3_000_000))] }
+}
+
+fn base_between(before_ms: Int, after_ms: Int, clock: Str) -> Used {
+  Used { frame: "base", parent: "map", samples: (cart_time(before_ms), cart_time(after_ms)), clock }
+}
+
+test "a link is read by its own clock, and calibrations by the true time" {
+  in_lab(skewed_cart([from_cart("a", 2090)]), () => {
+    result = run_command("r1 --clocks")
+    expect gist(result) == ["a 6.05 0"]
+    expect chains(result)[0]
+      == [Used { frame: "cam", parent: "base", calibration: "m1" }, base_between(5000, 5100, "b1")]
+  })
+}
+
+test "a reset is found by its stamps, and the rejected line still has its true instant" {
+  var records = skewed_cart([from_cart("a", 2090)])
+  for edit sample in records.samples {
+    if sample.1.at >= cart_time(5100) { sample.1.epoch = 1 }
+  }
+
+  // A reset comes before a change of clock.
+  if each(false, true) {
+    records.motion_clocks.push(("base", timed("b2", 2060, 3_020_000)))
+  }
+
+  in_lab(records, () => {
+    result = run_command("r1 --clocks")
+    expect gist(result) == ["a reset base"] and times(result) == [corrected(2090, 2050)]
+    expect result.stdout.contains("between {cart_time(5000)} and {cart_time(5100)}")
+  })
+}
+
+test "motion isn't interpolated across a change of clock measurement" {
+  var records = skewed_cart([from_cart("a", 2040), from_cart("b", 2090), from_cart("c", 2290)])
+  records.motion_clocks.push(("base", timed("b2", 2060, 3_020_000)))
+  in_lab(records, () => {
+    result = run_command("r1 --clocks")
+    expect gist(result) == ["a 6 0", "b clock_change base", "c 6.27 0"] and result.exit_code == 1
+    expect result.stdout.contains(`"link":{"frame":"base","parent":"map"},"reason":"clock_change"`)
+
+    lines = result.stdout.lines().map(line => json.parse(line))
+    expect lines[0].at("chain").item(1).decode<Used>() == base_between(5000, 5000, "b1")
+    expect lines[2].at("chain").item(1).decode<Used>() == base_between(5200, 5300, "b2")
+  })
+}
+
+// The samples that the sighting needs were truly taken at 2.0 and 2.1 s.
+test "a sample may be from a measurement's first microsecond, but not from where it ends" {
+  (first, end) = (cart_time(2000), cart_time(2100))
+  b1 = timed("b1", 0, 3_000_000)
+  (listed, line) = each<(List<Timed>, Text)>(
+    ([Timed { ..b1, valid_from: first, valid_until: end + 1us }], "a 6.05 0"),
+    ([Timed { ..b1, valid_from: first + 1us }], "a clock_change base"),
+    ([Timed { ..b1, valid_until: end }], "a clock_change base"),
+    ([b1, Timed { ..b1, id: "b2", valid_from: end + 1us }], "a 6.05 0"),
+    ([b1, Timed { ..b1, id: "b2", valid_from: end }], "a clock_change base"),
+    ([b1, b1], "a 6.05 0"),
+  )
+  motion_clocks: List<(Text, Timed)> = listed.map(measurement => ("base", measurement))
+  in_lab(Records { ..early_cart([from_cart("a", 2090)]), motion_clocks }, () => {
+    expect gist(run_command("r1 --clocks")) == [line]
+  })
+}
+
+test "a motion clock that can't be fetched names its link, and costs no sighting on the map" {
+  missing = Trouble { scope: :clock("base", "motion"), response: FakeResponse { status: 404 } }
+  records = early_cart([from_cart("a", 2090), from_cart("b", 2090, "map")])
+  in_lab(Records { ..records, troubles: [missing] }, () => {
+    result = run_command("r1 --clocks")
+    expect gist(result) == ["a clock_unavailable base", "b 0 0"] and result.exit_code == 3
+    expect result.stdout.contains(`"link":{"frame":"base","parent":"map"}`)
+    expect result.stdout.contains("motion clock")
+    expect times(result) == [corrected(2090, 2050), uncorrected(2090)]
+    expect Peers.calls.all(call => call.route[1] != "motion")
+  })
+}
+
+test "each clock is asked for once, and only if a sighting may need it" {
+  var records = cart_on_odom()
+  for frame in ["base", "map", "cam", "", "sonar"] {
+    records.sightings.push(from_cart("in {frame}", 3000, frame))
+  }
+
+  // The arm's chain breaks at the sonar, which has no calibration.
+  records.moving["arm"] = "sonar"
+  records.sightings.push(from_cart("in arm", 3000, "arm"))
+  in_lab(records, () => {
+    _ = run_command("r1 --clocks")
+    expect clocks_asked().sorted() == [
+      "arm sightings",
+      "base motion",
+      "base sightings",
+      "cam sightings",
+      "odom motion",
+      "sonar sightings",
+    ]
+  })
+}
+
 // ## When the servers fail
 
 test "without the whole list of sightings there's no report" {

@@ -15,6 +15,7 @@ pub data Used is Json {
   parent: Text,
   calibration: Text? = none,
   samples: (Moment, Moment)? = none,
+  clock: Text? = none,
 }
 
 pub data Broken { frame: Text, parent: Text?, reason: Text }

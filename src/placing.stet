@@ -3,13 +3,13 @@ import ./chain { Link, Rig }
 import ./clocks { Clocks }
 import ./fault { BrokenLink }
 import ./pose { Point, Pose }
-import ./recording { Recording }
+import ./recording { Recording, TimedReading }
 import ./sightings { Entry, Key, Roll, Sighting }
 import ./timing { Correction }
 
 // A link, and where its frame was at the instant.
 pub data Step { link: Link, pose: Pose, source: Source }
-pub type Source = calibration(id: Text) | samples(before: Moment, after: Moment)
+pub type Source = calibration(id: Text) | samples(before: Moment, after: Moment, clock: Text?)
 
 pub data Placement { point: Point, steps: List<Step> }
 
@@ -199,8 +199,9 @@ spec fn has_true_pose(step: Step, at: Moment, recording: Recording) -> Bool {
 
   if not recording.covers(step.link.frame, at) { return false }
 
-  reading = recording.read(step.link.frame, at) catch _ { return false }
-  identical(step.pose, reading.pose) and step.source == :samples(reading.before, reading.after)
+  TimedReading { reading, clock } = recording.read(step.link.frame, at) catch _ { return false }
+  identical(step.pose, reading.pose)
+    and step.source == :samples(reading.before, reading.after, clock)
 }
 
 spec fn carried(start: Point, steps: [Step]) -> Point {
@@ -239,11 +240,11 @@ fn resolve(link: Link, at: Moment, recording: Recording) -> Step {
     return Step { link, pose: mount.value.pose, source: :calibration(mount.id) }
   }
 
-  reading = recording.read(link.frame, at) catch fault {
+  TimedReading { reading, clock } = recording.read(link.frame, at) catch fault {
     fail BrokenLink { frame: link.frame, parent: link.parent, fault }
   }
 
-  Step { link, pose: reading.pose, source: :samples(reading.before, reading.after) }
+  Step { link, pose: reading.pose, source: :samples(reading.before, reading.after, clock) }
 }
 
 fn carry(start: Point, steps: [Step]) -> Point {

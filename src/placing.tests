@@ -37,6 +37,7 @@ fn with_base(base: Samples) -> Recording {
   camera = moves(posed(0.0, 0.0, 80), posed(0.0, 0.0, 100))
   Recording {
     limits: Limits {},
+    clocks: :trusted,
     stretches: Map.of_pairs([
       ("camera", [Stretch { window, samples: camera }]),
       ("base", [Stretch { window, samples: base }]),
@@ -53,7 +54,7 @@ test "a sighting is carried from the camera over the mast and the base to the ma
   placement = place(ahead("camera", 50), lab_rig(), with_base(northward))
   expect placement.point.x.is_near(8.0, 1e-12) and placement.point.y.is_near(5.5, 1e-12)
   expect placement.steps.map(step => step.source)
-    == [:samples(ms(0), ms(100)), :calibration("m1"), :samples(ms(0), ms(100))]
+    == [:samples(ms(0), ms(100), none), :calibration("m1"), :samples(ms(0), ms(100), none)]
 }
 
 test "the broken link is named, even at the far end of the chain" {

@@ -29,6 +29,7 @@ data LinkLine {
   parent: Text?,
   calibration: Text? = none,
   samples: (Moment, Moment)? = none,
+  clock: Text? = none,
 }
 
 Line is Json
@@ -102,7 +103,7 @@ fn link_line(step: Step) -> LinkLine {
   link = LinkLine { frame: step.link.frame, parent: step.link.parent }
   match step.source {
     :calibration(id) => LinkLine { ..link, calibration: id }
-    :samples(before, after) => LinkLine { ..link, samples: (before, after) }
+    :samples(before, after, clock) => LinkLine { ..link, samples: (before, after), clock }
   }
 }
 
@@ -134,6 +135,7 @@ table reason(fault: Fault) -> Str {
   :clock(_, :expired(_, _))        => "expired_clock"
   :clock(_, :conflicting(_, _))    => "conflicting_clocks"
   :clock(_, :unavailable(_))       => "clock_unavailable"
+  :clock_change(_, _, _)           => "clock_change"
   :circular                        => "circular"
   :overflow or :time_overflow(_)   => "overflow"
 }
@@ -162,6 +164,8 @@ fn explain(fault: Fault) -> Text {
       "measurements {id} and {rival_id} of its {stamps.name} clock differ, but begin together"
     :clock(stamps, :unavailable(why)) =>
       "the measurements of its {stamps.name} clock couldn't be fetched: {why}"
+    :clock_change(id, before, after) =>
+      "measurement {id} of its motion clock doesn't cover both samples, at {before} and {after}"
     :time_overflow(id) =>
       "measurement {id} of its sightings clock gives a time outside the years 0000 to 9999"
     :circular => "it leads back into its own chain, which never reaches the map"

@@ -9,7 +9,7 @@ test "a placed sighting has its map position, and what that came from" {
   step = Step {
     link: Link { frame: "base", parent: "map", mount: none },
     pose: Pose { x: 0.0, y: 0.0, heading: 0 },
-    source: :samples(Moment.from_ms(0), Moment.from_ms(100)),
+    source: :samples(Moment.from_ms(0), Moment.from_ms(100), none),
   }
 
   placement = Placement { point: Point { x: 1.23456789, y: -1e-16 }, steps: [step] }
@@ -61,6 +61,8 @@ test "each fault has its own reason, and an explanation with its details" {
       "clock_unavailable",
       "motion clock couldn't be fetched: x",
     ),
+    (:clock_change("b1", early, late), "clock_change", "b1 of its motion clock"),
+    (:clock_change("b1", early, late), "clock_change", "at {early} and {late}"),
     (:time_overflow("c1"), "overflow", "c1 of its sightings clock"),
     (:circular, "circular", "back into its own chain"),
     (:overflow, "overflow", "too large"),
