@@ -380,6 +380,7 @@ test "a wrong command line or setting exits with 2" {
 }
 
 data NamedLink is Json { frame: Text, parent: Text? }
+data Corrected is Json { seen: Moment?, clock: Text? }
 
 fn check_line(text: Str, seen: Seen, expected: Expected) {
   line = json.parse(text)
@@ -414,7 +415,12 @@ fn check_against_model(seed: u64, asked: Asked) {
     result = run_command(asked.command_line())
     lines = result.stdout.lines()
     expect lines.size == listed.size
-    for i, seen in listed { check_line(lines[i], seen, expected[i]) }
+    for i, seen in listed {
+      check_line(lines[i], seen, expected[i])
+      correction = model.correction(records, seen, asked)
+      expect json.decode<Corrected>(lines[i])
+        == Corrected { seen: correction.map(made => made.0), clock: correction.map(made => made.1) }
+    }
 
     expect result.stderr == "sightmap: {placed} placed, {listed.size - placed} rejected\n"
     expect result.exit_code == if placed == listed.size { 0 } else { 1 }
@@ -427,13 +433,14 @@ test "the report agrees with a plain model" (seed: u64, is_strict: Bool) {
 
 type Tenths = Int where 1 <= it <= 12
 
-test "the report agrees with the model when links have their own limits" (
+test "the report agrees with the model when links have their own limits and clocks" (
   seed: u64,
   usual: Tenths,
   camera: Tenths?,
   base: Tenths?,
+  clocks: Bool,
 ) {
-  var asked = Asked { max_gap: usual * 100ms }
+  var asked = Asked { max_gap: usual * 100ms, clocks }
   if camera is some(tenths) { asked.own_gaps["camera"] = tenths * 100ms }
   if base is some(tenths) { asked.own_gaps["base"] = tenths * 100ms }
   check_against_model(seed, asked)
@@ -441,6 +448,16 @@ test "the report agrees with the model when links have their own limits" (
 
 test "the report agrees with the model on the runs that are known to have every reason" {
   check_against_model(u64(each(0..20)), Asked {})
+}
+
+test "the report agrees with the model on the runs that are known to have every fault of a clock" {
+  check_against_model(u64(each(0..40)), Asked { clocks: true })
+}
+
+test "with only empty lists, --clocks changes nothing in the report" (seed: u64) {
+  in_lab(Records { ..model.random_records(seed), sighting_clocks: [], motion_clocks: [] }, () => {
+    expect run_command("r1 --clocks") == run_command("r1")
+  })
 }
 
 // ## Each link's own limit

@@ -2,7 +2,7 @@
 // lab's records for each sighting, and does its angles by trigonometry.
 import json { Json }
 import random
-import ./fake_lab { Measured, Records, Sampled, Seen, of_frame }
+import ./fake_lab { Measured, Records, Sampled, Seen, Timed, of_frame }
 
 pub type Expected =
   | position(x: F64, y: F64, chain: List<Used>)
@@ -21,11 +21,15 @@ pub data Used is Json {
 pub data Broken { frame: Text, parent: Text?, reason: Text }
 
 // What the command line asks for. `own_gaps` has the frames with a limit of their own.
-pub data Asked { max_gap: Duration = 500ms, own_gaps: Map<Text, Duration> = Map() }
+pub data Asked {
+  max_gap: Duration = 500ms,
+  own_gaps: Map<Text, Duration> = Map(),
+  clocks: Bool = false,
+}
 
 pub fn Asked.command_line(self) -> Text {
   own = @own_gaps.map((frame, max_gap) => " --max-gap {frame}={max_gap}").join("")
-  "r1{own} --max-gap {@max_gap}"
+  "r1{own} --max-gap {@max_gap}" + if @clocks { " --clocks" } else { "" }
 }
 
 data Shift { used: Used, x: F64, y: F64, radians: F64 }
@@ -43,8 +47,8 @@ pub fn listed(records: Records) -> List<Seen> {
   firsts
 }
 
-// If several links are broken, this names the one that the program promises to: the first that
-// breaks the chain itself, or else the first without motion.
+// If several links are broken, this names the one that the program promises to: the sighting's own
+// clock, then the first that breaks the chain itself, or else the first without motion.
 pub fn expected(records: Records, seen: Seen, asked: Asked) -> Expected {
   if seen.id == "" { return :bad_record("unreadable_sighting") }
   if records.sightings.any(other => other.id == seen.id and other != seen) {
@@ -53,13 +57,19 @@ pub fn expected(records: Records, seen: Seen, asked: Asked) -> Expected {
 
   if seen.frame == "" { return :bad_record("unreadable_sighting") }
 
+  own_clock = sighting_clock(records, seen, asked) catch refusal {
+    return :broken(Broken { frame: seen.frame, parent: none, reason: refusal.reason })
+  }
+
+  at = seen.at - lead(own_clock)
   var frame = copy seen.frame, x = seen.x, y = seen.y
   var chain = List<Used>(), first_without_motion: Broken? = none
   while frame != "map" {
     shift = if records.moving.get(frame) is some(parent) {
       used = Used { frame, parent }
       max_gap = asked.own_gaps.get(frame) else asked.max_gap
-      moved(of_frame(records.samples, frame), used, seen.at, max_gap) catch refusal {
+      clock = if asked.clocks { of_frame(records.motion_clocks, frame) } else { [] }
+      moved_by_clock(of_frame(records.samples, frame), clock, used, at, max_gap) catch refusal {
         if first_without_motion is none {
           first_without_motion = Broken { frame, parent: used.parent, reason: refusal.reason }
         }
@@ -67,7 +77,7 @@ pub fn expected(records: Records, seen: Seen, asked: Asked) -> Expected {
         Shift { used, x: 0.0, y: 0.0, radians: 0.0 }
       }
     } else {
-      mounted(of_frame(records.mounts, frame), frame, seen.at) catch refusal {
+      mounted(of_frame(records.mounts, frame), frame, at) catch refusal {
         return :broken(Broken { frame, parent: none, reason: refusal.reason })
       }
     }
@@ -87,6 +97,53 @@ pub fn expected(records: Records, seen: Seen, asked: Asked) -> Expected {
 }
 
 fn refuse(reason: Str) -> never { fail Refusal { reason } }
+
+// The `seen` and `clock` of the sighting's line, if it has them.
+pub fn correction(records: Records, seen: Seen, asked: Asked) -> (Moment, Text)? {
+  if expected(records, seen, asked) is :bad_record(_) { return none }
+
+  used = try (sighting_clock(records, seen, asked) catch _ { none })
+  (seen.at - lead(used), used.id)
+}
+
+fn sighting_clock(records: Records, seen: Seen, asked: Asked) -> Timed? {
+  if not asked.clocks or seen.frame == "map" { return none }
+  in_force(of_frame(records.sighting_clocks, seen.frame), seen.at)
+}
+
+fn in_force(clock: [Timed], at: Moment) -> Timed? {
+  if clock.is_empty() { return none }
+
+  begun = clock.filter(each => each.valid_from <= at)
+  newest = begun.filter(each => begun.all(other => other.valid_from <= each.valid_from))
+  timed = newest.first() else refuse("no_clock")
+  if newest.any(other => other != timed) { refuse("conflicting_clocks") }
+  if at >= (timed.valid_until else at + 1s) { refuse("expired_clock") }
+  timed
+}
+
+fn lead(timed: Timed?) -> Duration { (timed?.ahead_us else 0) * 1us }
+
+// This moves the samples to the true time, where the program moves the instant to theirs.
+fn moved_by_clock(
+  samples: [Sampled],
+  clock: [Timed],
+  link: Used,
+  at: Moment,
+  max_gap: Duration,
+) -> Shift {
+  timed = in_force(clock, at) else return moved(samples, link, at, max_gap)
+  ahead = lead(timed)
+  shift = moved(samples.map(each => Sampled { ..each, at: each.at - ahead }), link, at, max_gap)
+  (start, end) = shift.used.samples else panic("a moving link has samples")
+  if start < timed.valid_from
+      or end >= (timed.valid_until else end + 1s)
+      or clock.any(other => timed.valid_from < other.valid_from <= end) {
+    refuse("clock_change")
+  }
+
+  Shift { ..shift, used: Used { ..link, samples: (start + ahead, end + ahead), clock: timed.id } }
+}
 
 fn mounted(history: [Measured], frame: Str, at: Moment) -> Shift {
   begun = history.filter(mount => mount.valid_from <= at)
@@ -188,7 +245,28 @@ pub fn random_records(seed: u64) -> Records {
   rng.shuffle(edit records.sightings)
   rng.shuffle(edit records.samples)
   rng.shuffle(edit records.mounts)
+
+  // Every frame has both clocks, even where nothing should ask for one.
+  for frame in ["camera", "base", "mast", "lidar", "map"] {
+    records.sighting_clocks.append(random_clock(edit rng, frame, "s"))
+    records.motion_clocks.append(random_clock(edit rng, frame, "m"))
+  }
+
   records
+}
+
+fn random_clock(edit rng: random.Rng, frame: Str, kind: Str) -> List<(Text, Timed)> {
+  var listed = List<(Text, Timed)>()
+  for i in 0..rng.below(5) {
+    start = if i == 0 and rng.below(4) != 0 { -10 } else { rng.below(20) * 5 }
+    valid_until: Moment? = if rng.below(5) == 0 { tick(start + 20) } else { none }
+    ahead_us = (rng.below(21) - 10) * 50_000
+    timed = Timed { id: "{frame}-{kind}{i}", valid_from: tick(start), valid_until, ahead_us }
+    for _ in 0..=rng.below(2) { listed.push((frame, timed)) }
+  }
+
+  rng.shuffle(edit listed)
+  listed
 }
 
 fn tick(count: Int) -> Moment { Moment.from_ms(count * 100) }
@@ -228,4 +306,27 @@ test "the random runs have every reason that their records can give" {
 
   // That leaves out `overflow`, and the two for a server that fails.
   expect reasons.size == 10
+}
+
+test "with clocks, the random runs have every fault of both kinds, and placings that use both" {
+  var faults = Set<(Text, Bool)>(), doubly_corrected = 0
+  asked = Asked { clocks: true }
+  for seed in 0..40 {
+    records = random_records(u64(seed))
+    for seen in records.sightings {
+      match expected(records, seen, asked) {
+        :position(_, _, chain) => if correction(records, seen, asked) is not none
+            and chain.any(used => used.clock is not none) {
+          doubly_corrected += 1
+        }
+        :broken(broken) => if broken.reason.contains("clock") {
+          faults.add((broken.reason, broken.parent is none))
+        }
+        :bad_record(_) => {}
+      }
+    }
+  }
+
+  // Three for each kind of clock, and `clock_change`.
+  expect faults.size == 7 and doubly_corrected >= 20
 }
