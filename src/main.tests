@@ -862,34 +862,105 @@ test "a sighting whose motion was never asked for says so" {
   })
 }
 
+// Runs the command under simulated faults. With none, it prints `truth` and exits with 1.
+fn check_under_faults(command_line: Str, truth: [Text]) {
+  flakiness = each(0, 50)
+  set_peer("log", :flaky(flakiness), optional: true)
+  set_peer("calibration", :flaky(flakiness), optional: true)
+  result = simulate(() => run_command(command_line))
+
+  // The simulation ended it with SIGKILL or SIGTERM. It keeps no state that could be checked.
+  if result.exit_code is 137 | 143 { return }
+
+  if result.exit_code == 4 {
+    expect result.stdout == ""
+    return
+  }
+
+  if result.exit_code == 5 {
+    expect result.stderr.contains(`the report was cut short: "standard output"`)
+    return
+  }
+
+  lines = gist(result)
+  expect lines.size == truth.size
+  for i, line in lines {
+    expect line == truth[i] or (line.contains("_unavailable ") and line[0] == truth[i][0])
+  }
+
+  expect result.exit_code == if lines == truth { 1 } else { 3 }
+}
+
 test "whatever fails, each sighting has its true line or one that blames a server" {
   in_lab(drive([ahead("a", 100), ahead("b", 2100), ahead("c", 3900), ahead("d", 1100)]), () => {
-    truth: List<Text> = ["a 10 2.6", "b reset base", "c 10 6.65", "d 10 3.85"]
-    flakiness = each(0, 50)
-    set_peer("log", :flaky(flakiness), optional: true)
-    set_peer("calibration", :flaky(flakiness), optional: true)
-    result = simulate(() => run_command("r1"))
+    check_under_faults("r1", ["a 10 2.6", "b reset base", "c 10 6.65", "d 10 3.85"])
+  })
+}
 
-    // The simulation ended it with SIGKILL or SIGTERM. It keeps no state that could be checked.
-    if result.exit_code is 137 | 143 { return }
+test "whatever fails, no clock is taken to be right" {
+  var records = skewed_cart([from_cart("a", 2040), from_cart("b", 2090), from_cart("c", 2290)])
 
-    if result.exit_code == 4 {
-      expect result.stdout == ""
-      return
-    }
+  // The measurement that matters is on the second page.
+  for i in 1..=2 { records.motion_clocks.push(("base", timed("old{i}", -i, 0))) }
+  records.motion_clocks.push(("base", timed("b2", 2060, 3_020_000)))
+  in_lab(records, () => {
+    check_under_faults("r1 --clocks", ["a 6 0", "b clock_change base", "c 6.27 0"])
+  })
+}
 
-    if result.exit_code == 5 {
-      expect result.stderr.contains(`the report was cut short: "standard output"`)
-      return
-    }
+// Sighting i is in a moving frame of its own, whose one sample is only found by both of its clocks.
+fn two_clocks_each(count: Int) -> Records {
+  var records = Records {}
+  for i in 0..count {
+    frame = "f {i}&"
+    records.moving[frame] = "map"
+    records.sightings.push(from_cart("s{i}", 1000 + i, frame))
+    records.sighting_clocks.push((frame, timed("c{i}", 0, i * 1000)))
+    records.motion_clocks.push((frame, timed("b{i}", 0, i * 7000)))
+    at = cart_time(1000 + i * 7)
+    records.samples.push((frame, Sampled { at, x: F64(i), y: 0.0, degrees: 0.0 }))
+  }
 
-    lines = gist(result)
-    expect lines.size == truth.size
-    for i, line in lines {
-      expect line == truth[i] or (line.contains("_unavailable ") and line[0] == truth[i][0])
-    }
+  records
+}
 
-    expect result.exit_code == if lines == truth { 1 } else { 3 }
+test "among many clocks, each frame gets its own, and a bad one costs no other" {
+  bad = each(0, 7, 8, 19)
+  scope: Scope = :clock("f {bad}&", each("sightings", "motion"))
+  troubles: List<Trouble> = [Trouble { scope, response: FakeResponse { status: 500 } }]
+  in_lab(Records { ..two_clocks_each(20), troubles }, () => {
+    result = simulate(only: [], () => run_command("r1 --clocks"))
+    expect result.exit_code == 3
+    expect gist(result) == List.filled_by(20, i => {
+      if i == bad { "s{i} clock_unavailable f {i}&" } else { "s{i} {i} 0" }
+    })
+  })
+}
+
+test "a server that's busy for 5s costs no clock" {
+  // The first 20 calls are for sightings clocks, and the next 20 for motion clocks.
+  scope: Scope = :spell("calibration", each<Size>(0, 10, 20, 30), 5s)
+  troubles: List<Trouble> = [Trouble { scope, response: FakeResponse { status: 503 } }]
+  in_lab(Records { ..two_clocks_each(20), troubles }, () => {
+    expect gist(run_command("r1 --clocks")) == List.filled_by(20, i => "s{i} {i} 0")
+  })
+}
+
+test "a server that hangs on clocks is given a minute, and less than three" {
+  in_lab(two_clocks_each(100), () => {
+    set_peer_behavior("calibration", Behavior { path: "/clocks", response: :stall })
+    start = Clock.now()
+    result = run_command("r1 --clocks")
+    expect result.exit_code == 3 and 60s <= Clock.now() - start < 3m
+    expect gist(result) == List.filled_by(100, i => "s{i} clock_unavailable f {i}&")
+    expect is_unasked(result.stdout.lines()[99])
+  })
+}
+
+test "a clock's id is a name, as a calibration's is" {
+  rewrite = Rewrite { route: "clocks", original: `"c1"`, replacement: each(`""`, "7", `"c\ud800"`) }
+  in_lab(Records { ..early_cart([from_cart("a", 2090)]), rewrite }, () => {
+    expect gist(run_command("r1 --clocks")) == ["a clock_unavailable cam"]
   })
 }
 
