@@ -52,31 +52,55 @@ def fields(pose):
     return {"x": position.real, "y": position.imag, "degrees": math.degrees(angle) % 360 - 360}
 
 
-def sighting(number, ms):
+# In the run "skewed", the camera's sightings clock gains a millisecond each second, and its motion
+# clock is a day behind. The base's is 3 s ahead. Both that and the first are measured each second.
+def sighting_lead(ms):
+    return 40 + ms // 1000
+
+
+MOTION_LEADS = {"camera": -86_400_000, "base": 3000}
+
+
+def clock(frame, stamps, end):
+    seconds = range(-1000, end + 1000, 1000)
+    if stamps == "sightings":
+        dates = [(ms, ms + sighting_lead(ms), sighting_lead(ms)) for ms in seconds]
+    else:
+        dates = [(ms, ms, MOTION_LEADS[frame]) for ms in (seconds if frame == "base" else [0])]
+    return [{"id": f"c{ms // 1000}", "valid_from": stamp(start), "ahead_us": lead * 1000} for ms, start, lead in dates]
+
+
+def sighting(number, ms, lead):
     point = CUP
     for position, angle in base(ms), mast(ms), camera(ms):
         point = (point - position) * cmath.rect(1, -angle)
-    return {"id": f"s{number}", "at": stamp(ms), "frame": "camera", "x": point.real, "y": point.imag}
+    return {"id": f"s{number}", "at": stamp(ms + lead), "frame": "camera", "x": point.real, "y": point.imag}
 
 
-def samples(frame, start, end):
+def samples(frame, start, end, lead):
+    start, end = start - lead, end - lead
     times = range(start + -start % SAMPLE_PERIOD, end + 1, SAMPLE_PERIOD)
     if frame == "camera":
-        return [{"at": stamp(ms), **fields(camera(ms)), "epoch": 0} for ms in times]
-    return [{"at": stamp(ms), **fields(base(ms)), "epoch": int(ms >= RESET)} for ms in times if ms not in SILENCE]
+        return [{"at": stamp(ms + lead), **fields(camera(ms)), "epoch": 0} for ms in times]
+    return [{"at": stamp(ms + lead), **fields(base(ms)), "epoch": int(ms >= RESET)} for ms in times if ms not in SILENCE]
 
 
 def answer(path, query, times):
+    is_skewed = query.get("run") == "skewed"
     if path == "/rig":
-        return {"robot": "rover", "moving": {"camera": "mast", "base": "map"}}
+        return {"robot": "skewed" if is_skewed else "rover", "moving": {"camera": "mast", "base": "map"}}
+    if path == "/clocks":
+        return {"items": clock(query["frame"], query["stamps"], max(times)) if query["robot"] == "skewed" else []}
     if path == "/mounts":
         dates = [("m1", 0), ("m2", REMOUNT)] if query["frame"] == "mast" else []
         return {"items": [{"id": id, "parent": "base", "valid_from": stamp(ms), **fields(mast(ms))} for id, ms in dates]}
     if path == "/motion":
-        return {"items": samples(query["frame"], milliseconds(query["from"]), milliseconds(query["to"]))}
+        lead = MOTION_LEADS[query["frame"]] if is_skewed else 0
+        return {"items": samples(query["frame"], milliseconds(query["from"]), milliseconds(query["to"]), lead)}
     first = int(query.get("cursor", 0))
     end = min(first + PAGE_SIZE, len(times))
-    return {"items": [sighting(i, times[i]) for i in range(first, end)], "next": str(end) if end < len(times) else None}
+    items = [sighting(i, times[i], sighting_lead(times[i]) if is_skewed else 0) for i in range(first, end)]
+    return {"items": items, "next": str(end) if end < len(times) else None}
 
 
 def run(command, times, **options):
