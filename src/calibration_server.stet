@@ -4,6 +4,7 @@ import json { Json }
 import web
 import ./chain { Mount, Mounting }
 import ./clocks { Offset }
+import ./dated { Timeline }
 import ./fault { Stamps }
 import ./service
 import ./wire { Finite, Name }
@@ -21,15 +22,21 @@ data MountRecord is Json {
 }
 
 // One bad measurement fails the call. Skipping it could leave an outdated one in force.
-pub fn CalibrationServer.history(self, robot: Str, frame: Str) -> List<Mount> {
+pub fn CalibrationServer.history(self, robot: Str, frame: Str) -> Timeline<Mounting> {
   claim if succeeds {
     any service.get_list<MountRecord>(_, _) returned records {
-      result.size == records.size and every i, record in records { record.gives(result[i]) }
+      result.listed.size == records.size
+        and (every record in records {
+          any listed in result.listed { record.gives(listed) }
+        })
+        and every listed in result.listed {
+          any record in records { record.gives(listed) }
+        }
     }
   }
 
   records = service.get_list<MountRecord>(@api, "/mounts?robot={robot}&frame={frame}")
-  records.map(record => Mount {
+  Timeline(records.map(record => Mount {
     id: record.id.value,
     value: Mounting {
       parent: record.parent.value,
@@ -37,7 +44,7 @@ pub fn CalibrationServer.history(self, robot: Str, frame: Str) -> List<Mount> {
     },
     valid_from: record.valid_from,
     valid_until: record.valid_until,
-  })
+  }))
 }
 
 spec fn MountRecord.gives(self, mount: Mount) -> Bool {
@@ -58,21 +65,27 @@ data ClockRecord is Json {
 }
 
 // As with a history of mounts, one bad measurement fails the call.
-pub fn CalibrationServer.clock(self, robot: Str, frame: Str, stamps: Stamps) -> List<Offset> {
+pub fn CalibrationServer.clock(self, robot: Str, frame: Str, stamps: Stamps) -> Timeline<Duration> {
   claim if succeeds {
     any service.get_list<ClockRecord>(_, _) returned records {
-      result.size == records.size and every i, record in records { record.gives(result[i]) }
+      result.listed.size == records.size
+        and (every record in records {
+          any listed in result.listed { record.gives(listed) }
+        })
+        and every listed in result.listed {
+          any record in records { record.gives(listed) }
+        }
     }
   }
 
   records =
     service.get_list<ClockRecord>(@api, "/clocks?robot={robot}&frame={frame}&stamps={stamps.name}")
-  records.map(record => Offset {
+  Timeline(records.map(record => Offset {
     id: record.id.value,
     value: record.ahead_us * 1us,
     valid_from: record.valid_from,
     valid_until: record.valid_until,
-  })
+  }))
 }
 
 spec fn ClockRecord.gives(self, offset: Offset) -> Bool {

@@ -3,7 +3,7 @@ import ./pose { Pose }
 fn mast_history(item: Str) -> List<Mount> {
   var http = web.FakeHttp { replies: [web.reply(200, `{"items":[` + item + "]}")] }
   server = CalibrationServer { api: service.client("https://calibration.example") }
-  with Http = edit http { server.history("rover", "mast") }
+  with Http = edit http { server.history("rover", "mast").listed }
 }
 
 test "a measurement is read with its dates" {
@@ -29,7 +29,7 @@ fn cam_clock(fields: Str) -> List<Offset> {
   item = `{"id":"c1","valid_from":"1970-01-01T00:00:01Z"` + "{fields}}"
   var http = web.FakeHttp { replies: [web.reply(200, `{"items":[` + item + "]}")] }
   server = CalibrationServer { api: service.client("https://calibration.example") }
-  with Http = edit http { server.clock("rover", "cam", :sightings) }
+  with Http = edit http { server.clock("rover", "cam", :sightings).listed }
 }
 
 test "a clock may be any whole number of microseconds ahead, up to a day either way" {

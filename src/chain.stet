@@ -24,7 +24,7 @@ pub spec fn Rig.knows(self, frame: Str) -> Bool {
 pub spec fn Rig.has_parent(self, frame: Str, parent: Str) -> Bool {
   @moving.get(frame) == parent
     or (@fixed.get(frame) is some(:known(history))
-      and any mount in history { mount.value.parent == parent })
+      and any mount in history.listed { mount.value.parent == parent })
 }
 
 // No chain from a frame that it knows can lead to one that it doesn't.

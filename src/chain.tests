@@ -1,3 +1,5 @@
+import ./dated { Timeline }
+
 fn second(count: Int) -> Moment { Moment.from_seconds(count) }
 
 fn mount(parent: Str, start: Int) -> Mount {
@@ -17,15 +19,17 @@ fn Rig.parents(self, start: Str, at: Int) -> List<Text> {
 }
 
 test "the chain changes when a part is mounted somewhere else" {
-  moved = rig(:known([mount("base", 10), mount("map", 20)]))
+  moved = rig(:known(Timeline([mount("base", 10), mount("map", 20)])))
   expect moved.parents("camera", 19) == ["mast", "base", "map"]
   expect moved.parents("camera", 20) == ["mast", "map"]
 }
 
-test "the map needs no links" { expect rig(:known([])).parents("map", 0).is_empty() }
+test "the map needs no links" {
+  expect rig(:known(Timeline([]))).parents("map", 0).is_empty()
+}
 
 test "the link without a calibration is named" {
-  expect rig(:known([mount("base", 10)])).parents("camera", 9) fails BrokenLink {
+  expect rig(:known(Timeline([mount("base", 10)]))).parents("camera", 9) fails BrokenLink {
     frame: "mast",
     parent: none,
     fault: :calibration(:none_begun),
@@ -43,9 +47,6 @@ test "a history that couldn't be fetched only breaks the chains that need it" {
 }
 
 test "a chain that goes in a circle is broken where it closes" {
-  expect rig(:known([mount(each("camera", "mast"), 0)])).parents("camera", 9) fails BrokenLink {
-    frame: "mast",
-    fault: :circular,
-    ..,
-  }
+  expect rig(:known(Timeline([mount(each("camera", "mast"), 0)])))
+    .parents("camera", 9) fails BrokenLink { frame: "mast", fault: :circular, .. }
 }

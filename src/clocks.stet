@@ -18,7 +18,7 @@ spec fn Clocks.history(self, frame: Str) -> History<Duration>? {
 }
 
 spec fn Clocks.is_right(self, frame: Str) -> Bool {
-  self is :trusted or @history(frame) is some(:known([]))
+  self is :trusted or (@history(frame) is some(:known(timeline)) and timeline.listed.is_empty())
 }
 
 // The offset applied to the frame's clock at that time. None stands for a clock that's right.
@@ -42,7 +42,11 @@ pub fn Clocks.offset(self, frame: Str, at: Moment) -> Offset? {
 
   :measured(histories) = self else return none
   history = histories.get(frame) else panic("every clock that's needed was looked up")
-  if history is :known([]) { none } else { history.valid_at(at) }
+  if history is :known(timeline) and timeline.listed.is_empty() {
+    none
+  } else {
+    history.valid_at(at)
+  }
 }
 
 // What the clock showed at that true instant.

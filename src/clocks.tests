@@ -1,3 +1,5 @@
+import ./dated { Timeline }
+
 fn second(count: Int) -> Moment { Moment.from_seconds(count) }
 
 fn c1() -> Offset {
@@ -7,11 +9,11 @@ fn c1() -> Offset {
 fn of_cam(history: History<Duration>) -> Clocks { :measured(Map.of_pairs([("cam", history)])) }
 
 test "a clock is right if it wasn't asked about, or its list is empty" {
-  expect each(Clocks.trusted, of_cam(:known([]))).offset("cam", second(0)) is none
+  expect each(Clocks.trusted, of_cam(:known(Timeline([])))).offset("cam", second(0)) is none
 }
 
 test "a clock with measurements is never taken to be right" {
-  clocks = of_cam(:known([c1()]))
+  clocks = of_cam(:known(Timeline([c1()])))
   expect clocks.offset("cam", second(9)) fails :none_begun
   expect clocks.offset("cam", second(10)) == c1()
   expect clocks.offset("cam", second(20)) fails :expired("c1", _)

@@ -3,8 +3,21 @@ import ./fault { Lapse }
 
 pub data Measurement<T> { id: Text, value: T, valid_from: Moment, valid_until: Moment? }
 
-// All the measurements of one thing, in any order.
-pub type History<T> = known(List<Measurement<T>>) | unavailable(why: Text)
+// All the measurements of one thing. A clock that drifts has many, so they're kept in order.
+pub type Timeline<T> { pub readonly listed: List<Measurement<T>> }
+  claim every i in 0..@listed.size, j in i..@listed.size {
+    @listed[i].valid_from <= @listed[j].valid_from
+  }
+
+pub type History<T> = known(Timeline<T>) | unavailable(why: Text)
+
+// The measurements may come in any order, and more than once.
+pub fn Timeline.new<T>(take listed: List<Measurement<T>>) -> Timeline<T> {
+  claim is_permutation(result.listed, old listed)
+
+  listed.sort_by(each => each.valid_from)
+  Timeline { listed }
+}
 
 // Every other measurement that had taken effect by then is older than this one.
 spec fn Measurement.is_latest<T: Equal>(self, listed: [Measurement<T>], at: Moment) -> Bool {
@@ -15,7 +28,7 @@ spec fn Measurement.is_latest<T: Equal>(self, listed: [Measurement<T>], at: Mome
 
 // The measurement had begun, hadn't expired, and had neither a rival nor a successor.
 pub spec fn History.applies<T: Equal>(self, measurement: Measurement<T>, at: Moment) -> Bool {
-  self is :known(listed)
+  self is :known(Timeline { listed })
     and listed.has(measurement)
     and measurement.valid_from <= at
     and not (measurement.valid_until is some(end) and end <= at)
@@ -26,7 +39,7 @@ pub spec fn History.applies<T: Equal>(self, measurement: Measurement<T>, at: Mom
 pub spec fn History.has_lapse<T: Equal>(self, at: Moment, lapse: Lapse) -> Bool {
   match self {
     :unavailable(why) => lapse == :unavailable(why)
-    :known(listed) => match lapse {
+    :known(Timeline { listed }) => match lapse {
       :none_begun => every each in listed { at < each.valid_from }
       :expired(id, end) => any latest in listed {
         latest.id == id
@@ -58,23 +71,20 @@ pub fn History.valid_at<T: Equal + Copy>(self, at: Moment) -> Measurement<T> {
   claim if fails lapse { @has_lapse(at, lapse) }
 
   listed = match self {
-    :known(listed) => listed
+    :known(timeline) => timeline.listed
     :unavailable(why) => fail Lapse.unavailable(why)
   }
 
-  latest = latest_begun(listed, at) else fail Lapse.none_begun
-  for rival in listed {
-    if rival.valid_from == latest.valid_from and rival != latest {
-      fail Lapse.conflicting(latest.id, rival.id)
-    }
+  begun = listed.partition_point(each => each.valid_from <= at)
+  if begun == 0 { fail Lapse.none_begun }
+
+  first = listed.partition_point(each => each.valid_from < listed[begun - 1].valid_from)
+  latest = listed[first]
+  for rival in listed[first..begun] {
+    if rival != latest { fail Lapse.conflicting(latest.id, rival.id) }
   }
 
   if latest.valid_until is some(end) and end <= at { fail Lapse.expired(latest.id, end) }
 
   latest
-}
-
-fn latest_begun<T>(listed: [Measurement<T>], at: Moment) -> read Measurement<T>? {
-  latest = try listed.max_by(each => (each.valid_from <= at, each.valid_from))
-  if latest.valid_from <= at { latest } else { none }
 }

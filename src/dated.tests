@@ -10,7 +10,7 @@ fn measured(id: Str, start: Int, end: Int? = none) -> Measurement<Int> {
 }
 
 fn valid_at(listed: [Measurement<Int>], at: Moment) -> Measurement<Int> {
-  History<Int>.known(copy listed).valid_at(at)
+  History<Int>.known(Timeline(copy listed)).valid_at(at)
 }
 
 test "a measurement applies from its own instant until the next one's" {
@@ -39,4 +39,15 @@ test "two measurements from the same instant conflict until a newer one replaces
 
 test "a measurement that's listed twice is no conflict" {
   expect valid_at([measured("a", 10), measured("a", 10)], second(15)).id == "a"
+}
+
+test "a conflict names the first two that differ, in the server's order" {
+  history = [
+    measured("z", 10),
+    measured("old", 5),
+    measured("z", 10),
+    measured("b", 10),
+    measured("a", 10),
+  ]
+  expect valid_at(history, second(15)) fails :conflicting("z", "b")
 }

@@ -1,9 +1,9 @@
 // Fetches what a run's sightings need. A call that fails is recorded where its answer would have
 // been, so it only costs the sightings that depend on it.
 import ./calibration_server { CalibrationServer }
-import ./chain { Mount, Rig }
-import ./clocks { Clocks, Offset }
-import ./dated { History }
+import ./chain { Mounting, Rig }
+import ./clocks { Clocks }
+import ./dated { History, Timeline }
 import ./fault { Stamps }
 import ./gaps { Limits }
 import ./log_server { LogServer, Setup }
@@ -19,7 +19,7 @@ pub fn clocks(server: CalibrationServer, robot: Str, stamps: Stamps, frames: [Te
 
   // Each frame has its own answer, and a failure is never taken for a clock that's right.
   claim result is :measured(histories)
-    and any service.ask_each<Text, List<Offset>>(asked, _) returned answers {
+    and any service.ask_each<Text, Timeline<Duration>>(asked, _) returned answers {
       asked == frames and every frame, history in histories {
         any i, answer in answers {
           asked.get(i) == frame and match answer {
@@ -111,7 +111,7 @@ fn look_up(edit found: Rig, server: CalibrationServer, setup: Setup, frames: [Te
   }
 
   // Each fixed frame has its own answer, and a failure is never taken for a lack of measurements.
-  claim any service.ask_each<Text, List<Mount>>(asked, _) returned answers {
+  claim any service.ask_each<Text, Timeline<Mounting>>(asked, _) returned answers {
     asked == frames.filter(frame => not setup.moving.has(frame))
       and every frame in asked { has_answer(found, frame, asked, answers) }
   }
@@ -163,7 +163,12 @@ fn look_up(edit found: Rig, server: CalibrationServer, setup: Setup, frames: [Te
   }
 }
 
-spec fn has_answer(found: Rig, frame: Str, asked: [Text], answers: [Answer<List<Mount>>]) -> Bool {
+spec fn has_answer(
+  found: Rig,
+  frame: Str,
+  asked: [Text],
+  answers: [Answer<Timeline<Mounting>>],
+) -> Bool {
   any i, answer in answers {
     asked.get(i) == frame and match answer {
       :got(history) => found.fixed.get(frame) is some(:known(kept)) and identical(kept, history)
@@ -182,7 +187,7 @@ fn parents_of(found: Rig, frame: Str) -> List<Text> {
   if found.moving.get(frame) is some(parent) { return [parent] }
 
   match found.fixed[frame] {
-    :known(history) => history.map(mount => mount.value.parent)
+    :known(history) => history.listed.map(mount => mount.value.parent)
     :unavailable(_) => []
   }
 }

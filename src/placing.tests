@@ -1,4 +1,5 @@
 import ./chain { Mount, Mounting }
+import ./dated { Timeline }
 import ./fault { Fault }
 import ./gaps { Limits }
 import ./motion { Sample, Track }
@@ -27,7 +28,7 @@ fn lab_rig() -> Rig {
 
   Rig {
     moving: Map.of_pairs([("camera", "mast"), ("base", "map")]),
-    fixed: Map.of_pairs([("mast", :known([mast]))]),
+    fixed: Map.of_pairs([("mast", :known(Timeline([mast])))]),
   }
 }
 
