@@ -65,7 +65,12 @@ pub spec fn Track.has_fault(self, at: Moment, max_gap: Duration, fault: Fault) -
 pub fn Track.read(self, at: Moment, max_gap: MaxGap) -> Reading {
   // A reading comes from a sample at that instant, or from the two around it.
   claim if succeeds {
-    (any exact in @samples { exact.at == at and identical(result.pose, exact.pose) })
+    (any exact in @samples {
+      exact.at == at
+        and result.before == at
+        and result.after == at
+        and identical(result.pose, exact.pose)
+    })
       or any start in @samples, end in @samples {
         @are_around(start, end, at)
           and result.before == start.at

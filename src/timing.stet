@@ -10,8 +10,16 @@ pub data Correction { seen: Moment, clock: Text }
 
 // A sighting in the map's own frame is placed whenever it was seen.
 pub fn frames_to_ask(sightings: [Sighting]) -> List<Text> {
+  claim every sighting in sightings {
+    sighting.frame == chain.map_frame or result.has(sighting.frame)
+  }
+
   var frames = Set<Text>()
-  for sighting in sightings {
+  for i, sighting in sightings {
+    invariant every done in sightings[..i] {
+      done.frame == chain.map_frame or frames.has(done.frame)
+    }
+
     if sighting.frame != chain.map_frame { frames.add(sighting.frame) }
   }
 
