@@ -714,6 +714,22 @@ test "a motion clock that can't be fetched names its link, and costs no sighting
   })
 }
 
+// The fake log server panics at a time that isn't RFC 3339.
+test "a motion clock that reads outside the years 0000 to 9999 finds a gap" {
+  (edge, ahead_us) = each<(Text, Int)>(
+    ("0000-01-01T00:00:00Z", -86_400_000_000),
+    ("9999-12-31T23:59:59.999999Z", 86_400_000_000),
+  )
+  at = time.parse(edge) else panic("it's a time")
+  records = Records {
+    sightings: [Seen { ..ahead("a", 0, "base"), at }],
+    samples: [still(at)],
+    motion_clocks: [("base", Timed { id: "b1", valid_from: at, ahead_us })],
+  }
+
+  in_lab(records, () => { expect gist(run_command("r1 --clocks")) == ["a gap base"] })
+}
+
 test "each clock is asked for once, and only if a sighting may need it" {
   var records = cart_on_odom()
   for frame in ["base", "map", "cam", "", "sonar"] {
