@@ -1,8 +1,8 @@
 # sightmap
 
 Places a robot's recorded sightings on the floor map. It reads a run's sightings and sampled motion
-from a log server, and dated mounting measurements from a calibration server. [API.md](API.md) says
-what they have to answer.
+from a log server, and dated measurements of mounts and clocks from a calibration server.
+[API.md](API.md) says what they have to answer.
 
     stet build                      # writes tmp/main
     python3 test/lab.py tmp/main    # tries it on a made-up robot
@@ -71,9 +71,8 @@ says which clock it is.
 A signal or a closed pipe ends it with the shell's usual code, such as 141, and may cut the report
 short.
 
-A run is held in memory: a million sightings over eight hours at 100 Hz took 1.4 GB. Each sighting
-searches its frames' whole histories: 200,000 took 1 s with 1,000 calibrations of one frame, and 9 s
-with 10,000.
+A run is held in memory: a million sightings over eight hours at 100 Hz took 1.5 GB and 5 s of CPU,
+or 6 s with two clocks that were measured each second.
 
 ## When a server fails
 A failed request costs only the sightings that needed it, within these limits:
@@ -101,48 +100,60 @@ The proofs start from the records as they were decoded from the servers' answers
 - The exit code is then 0 only if all were placed, 3 if a rejection blames a server, and otherwise 1.
 
 **A placed sighting**
-- It went through every link of an unbroken chain from its own frame to the map.
-- Among a link's fetched samples, a pose comes from one at that very instant or from the two around
-  it, and never from two with a long gap or a reset between them. Samples keep the times and epochs
-  that the server gave, and the limit on gaps is the command line's.
+- It went through every link of an unbroken chain from its own frame to the map, and every link was
+  read at one true instant.
+- That's its stamp, less the one measurement of its clock that was valid at the stamp. Its line has
+  that instant and that measurement in `seen` and `clock`, as a rejected one's does.
+- Each moving link is read at that instant, plus the one measurement of its own motion clock that
+  was valid then. With `--clocks`, a clock that's needed goes uncorrected only if its list is empty.
+  Without it, none is corrected.
+- Among a link's fetched samples, a pose comes from one at that very stamp or from the two around
+  it, and never from two with a long gap, a reset or a change of clock measurement between them.
+  That goes by the times and epochs that the server gave, which samples keep.
+- A link's limit on gaps is the command line's last for its frame, or else the last bare one, or
+  else 500ms.
 - A sample isn't used if a different one has the same time.
 - An interpolated angle is on the short arc, and as far along it as the time is.
 - A calibration is used only if it had begun, hadn't expired and hadn't been replaced at the
-  sighting's instant.
+  sighting's true instant. So is a clock's measurement, at the time that it's looked up for.
 
 **A rejected sighting**
 - The link that it names is on its own chain, and the fault is true of that link's fetched records
-  at that instant.
-- A sighting with a good chain is placed, unless its position overflows. Good samples and a valid
-  calibration with no rival are never refused.
+  at that instant. Or else it names just its own frame, and the fault is true of its own clock.
+- A sighting with a good clock and a good chain is placed, unless its position or its time
+  overflows. Good samples and a valid measurement with no rival are never refused.
 
 **Fetching**
 - A rig is used only if none of its moving frames or their parents has an empty name.
-- Every frame that a chain can reach has been looked up, and every instant at which a chain needs
-  motion has a request's answer or failure. Placing never panics, and following a chain always ends.
+- Every frame that a chain can reach has been looked up, and so has every clock that's needed. Every
+  stamp at which a chain needs motion has a request's answer or failure. Placing never panics, and
+  following a chain always ends.
 - A list is used only if none of its calls failed, each had status 200, and one said that it was the
-  last page. A request for motion or calibrations that failed is kept as a failure, and not as an
-  empty list.
+  last page. A request for motion, calibrations or a clock that failed is kept as a failure, and not
+  as an empty list.
 
 ## What's only tested
-- That each request asks for the right run, frame and times, that its pages are joined whole, and
-  that each answer or failure is matched with its question and filed under its own frame.
-- That the robot and the moving frames are those of the log's rig.
+- That each request asks for the right run, frame, clock and times, that its pages are joined whole,
+  and that each answer or failure is matched with its question and filed under its own frame.
+- That a clock is asked for once, and only if a sighting may need it.
+- That the robot and the moving frames are those of the log's rig, and that a limit for any other
+  frame exits 2.
 - Retries, time limits and outages, including all of "When a server fails", under simulated faults.
   A run that's killed isn't checked.
 - Decoding the servers' JSON, including which sightings are unreadable and that no two names are
-  read alike, and reading the command line, including the default of 500ms.
+  read alike, and reading the command line, including each `FRAME=TIME`.
 - The floating-point arithmetic of shifts, turns and rounding, and converting degrees. The proofs
   call the same functions as the program does.
 - The word that's printed for each fault, the explanations, a line's `label`, `at`, `frame` and
   `chain`, and the counts on standard error.
 - Which link and fault is named when there are several.
 
-Random runs are compared with a plain model (src/model.tests) on positions, chains, broken links,
-reasons, counts and exit codes. test/one_hour.py runs the built program on a made-up robot whose true
-answer is known.
+Random runs are compared with a plain model (src/model.tests) on positions, chains, true instants,
+broken links, reasons, counts and exit codes. test/one_hour.py runs the built program on a made-up
+robot whose true answer is known, and test/skewed_hour.py does so with three wrong clocks.
 
 ## What's checked as it runs
 Coordinates and angles have to be finite, and ids, sighted frames and calibrations' parents can't be
-empty, or their record is unreadable. So is a sighting outside the years 0000 to 9999. Converting a
-finite angle is checked on every call, and would panic if it failed.
+empty, or their record is unreadable. So is a sighting outside the years 0000 to 9999, and an
+`ahead_us` that isn't whole or is over a day. Converting a finite angle is checked on every call,
+and would panic if it failed.
