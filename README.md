@@ -102,8 +102,8 @@ The proofs start from the records as they were decoded from the servers' answers
 **A placed sighting**
 - It went through every link of an unbroken chain from its own frame to the map, and every link was
   read at one true instant.
-- That's its stamp, less the one measurement of its clock that was valid at the stamp. Its line has
-  that instant and that measurement in `seen` and `clock`, as a rejected one's does.
+- That's its stamp, less the one measurement of its clock that was valid at the stamp. Any line,
+  placed or rejected, has `seen` and `clock` exactly when a measurement corrected its time.
 - Each moving link is read at that instant, plus the one measurement of its own motion clock that
   was valid then. With `--clocks`, a clock that's needed goes uncorrected only if its list is empty.
   Without it, none is corrected.
