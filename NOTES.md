@@ -1,10 +1,13 @@
 # Notes
 
 ## Open questions
-None.
+- Should `--since` and `--until` leave out a sighting whose record is unreadable, or whose id has
+  different records, if every `at` that it has is outside the period? For now it keeps its line, and
+  so makes the exit code 1, since no part of such a record is trusted.
 
 ## Rules that always hold
-1. Every sighting appears exactly once, either placed or rejected.
+1. Every sighting appears exactly once, either placed or rejected, unless it's known to have been
+   seen before `--since`, or at or after `--until`. Then it has no line, and is counted as left out.
 2. Motion is never interpolated across more than its own link's limit, a position reset or a change
    of clock measurement, and never extrapolated.
 3. Angles interpolate the short way around.
@@ -16,6 +19,9 @@ None.
    minute.
 8. With `--clocks`, every link of a placed sighting is read at one true instant. Each clock is
    corrected exactly once, and is taken to be right only if its list is empty.
+9. When every request succeeds, a sighting that was seen in the period has the same line as it has
+   without `--since` and `--until`.
+10. Without `--since` and `--until`, nothing is left out, and the counts don't speak of it.
 
 ## Other rules
 - The servers' APIs are those of API.md, in metres and degrees, with no sign-in.
@@ -23,6 +29,14 @@ None.
   else 500 ms. Every TIME has to be good, even one that a later one replaces.
 - A FRAME that doesn't move in the run's rig exits 2 before the sightings are asked for. The first
   such FRAME is named. One that moves is accepted even if no sighting needs it.
+- A WHEN is read as a server's time is. Every WHEN has to be good, even one that a later one
+  replaces. The last `--since` and the last `--until` are compared after they're cut.
+- A sighting whose true instant isn't known is never left out, however far its stamp is from the
+  period. That's one that's unreadable or disputed, or whose own clock has no usable measurement or
+  couldn't be fetched. One whose true instant is outside the years 0000 to 9999 goes by that instant.
+- No mounts, motion clock or motion are asked for on account of a sighting that's left out. Its own
+  clock is, since that says when it was seen.
+- The count of those left out comes last, after any count of those that a server's failure cost.
 - A sighting's clock measurement is the one that's valid at its stamp. Its chain, its calibrations
   and its links' clock measurements are those that are valid at its true instant.
 - A sample is used only if its stamp, less the link's `ahead_us`, falls while that same measurement
