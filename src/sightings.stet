@@ -48,6 +48,10 @@ pub fn Roll.add(edit self, take key: Key, take entry: Entry) {
   }
 }
 
+pub inline fn Roll.retain(edit self, keeps: fn(Entry) -> Bool) {
+  @entries.retain((_, entry) => keeps(entry))
+}
+
 pub fn Roll.readable(self) -> List<Sighting> {
   claim every _, entry in @entries {
     if entry is :seen(sighting) {

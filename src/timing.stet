@@ -73,6 +73,17 @@ pub fn correction(sighting: Sighting, clocks: Clocks) -> Correction? {
   Correction { seen, clock: offset.id }
 }
 
+// This is none if the clock has no usable measurement. Unlike a correction's, it may be in any
+// year.
+pub fn true_instant(sighting: Sighting, clocks: Clocks) -> Moment? {
+  proved require was_fetched(sighting, clocks)
+
+  if sighting.frame == chain.map_frame { return sighting.at }
+
+  offset = clocks.offset(sighting.frame, sighting.at) catch _ { return none }
+  sighting.at - (offset?.value else 0s)
+}
+
 // The sighting as a right clock would have stamped it.
 pub fn corrected(sighting: Sighting, correction: Correction?) -> Sighting {
   claim identical(result, Sighting { ..sighting, at: result.at })
