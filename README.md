@@ -16,6 +16,25 @@ It may be repeated, and `FRAME=TIME`, split at the last `=`, is for that moving 
 `--max-gap odom=1s --max-gap 50ms`, in either order, allows 1 s for `odom` and 50 ms for the others.
 Of two for one frame, or two bare ones, the last wins.
 
+## One period of a run
+    tmp/main RUN --since 2027-01-05T10:00:00Z --until 2027-01-05T11:05:00+01:00
+
+A sighting that was seen before `--since`, or at or after `--until`, is left out. With `--clocks`,
+that goes by its true instant. Each option takes an RFC 3339 time with its zone, which is cut to the
+microsecond. Either may be given alone, and if one is repeated, the last wins. `--since` has to be
+earlier than `--until`.
+
+One that's left out has no line, and no mounts or motion are fetched for it. The whole list of
+sightings is still read, and with `--clocks`, so are the clocks that stamped them. The other lines
+are as they'd be without these options, and the exit code goes by them alone. The counts end with how
+many were left out:
+
+    sightmap: 2 placed, 0 rejected, 2 left out
+
+If there's no telling when a sighting was seen, it may be from the period, so it keeps its rejected
+line whatever its `at`. That's so if its record is unreadable, if its id has different records, or
+if its own clock has no usable measurement or couldn't be fetched.
+
 ## Clocks
 With `--clocks`, the calibration server is also asked how far ahead each sensor's clock was. A frame
 has two, which are separate: one stamps its sightings, and the other its motion. An empty list of
@@ -31,10 +50,10 @@ Stamps that a clock repeats by stepping back can't be told apart. A sighting or 
 stamp may be taken for one from the other side of the step, with no warning.
 
 ## The report
-Standard output has a line of JSON for each sighting, in the log's order, and standard error has
-the counts. A placed one has `x` and `y` on the map, in metres, and a `chain` with the calibration
-or the two sample times that each link used. A rejected one has the broken `link`, a `reason` and
-an `explanation`. Here are two, shortened:
+Standard output has a line of JSON for each sighting that isn't left out, in the log's order, and
+standard error has the counts. A placed one has `x` and `y` on the map, in metres, and a `chain`
+with the calibration or the two sample times that each link used. A rejected one has the broken
+`link`, a `reason` and an `explanation`. Here are two, shortened:
 
     {"id":"s3","status":"placed",…,"x":3,"y":4.000001,"chain":[…,{"frame":"mast","parent":"base","calibration":"m2"},…]}
     {"id":"s1","status":"rejected",…,"link":{"frame":"base","parent":"map"},"reason":"reset","explanation":"base -> map: its position was reset between …"}
@@ -61,7 +80,7 @@ says which clock it is.
 
 | Exit code | Meaning |
 |-|-|
-| 0 | Every sighting was placed |
+| 0 | Every sighting in the report was placed, or it has none |
 | 1 | Some were rejected |
 | 2 | The command line or a URL is wrong, or `--max-gap` names a frame that doesn't move in the run's rig. There's no report |
 | 3 | The report is whole, but some were rejected because a server failed, so a rerun may place them |

@@ -1,4 +1,4 @@
-// sightmap RUN [--max-gap [FRAME=]TIME]... [--clocks]
+// sightmap RUN [--max-gap [FRAME=]TIME]... [--clocks] [--since WHEN] [--until WHEN]
 //
 // LOG_URL and CALIBRATION_URL say where the two servers are.
 import cli
@@ -11,6 +11,7 @@ import ./clocks { Clocks }
 import ./gaps { DoesNotMove, Limits }
 import ./gather
 import ./log_server { LogServer }
+import ./period { Period }
 import ./placing { Verdict }
 import ./report
 import ./service
@@ -27,9 +28,26 @@ data Options {
   max_gap: List<gaps.Choice>,
   // correct each sensor's stamps by the calibration server's measurements of its clock
   clocks: Bool,
+  // leave out the sightings that were seen before this RFC 3339 time, such as 2027-01-05T10:00:00Z.
+  // With --clocks, that goes by their true instants. The last one given wins
+  since: List<Moment>,
+  // likewise, leave out those that were seen at or after this time
+  until: List<Moment>,
+} where is_in_order(since.last(), until.last()), "--since has to be earlier than --until"
+
+Options is cli.Cli {
+  run as "RUN",
+  max_gap as "--max-gap [FRAME=]TIME",
+  since as "--since WHEN",
+  until as "--until WHEN"
 }
 
-Options is cli.Cli { run as "RUN", max_gap as "--max-gap [FRAME=]TIME" }
+fn is_in_order(since: Moment?, until: Moment?) -> Bool {
+  not (since is some(start) and until is some(end) and end <= start)
+}
+
+// `left_out` is none if no period was asked for.
+data Findings { verdicts: List<Verdict>, left_out: Int? }
 
 table Exit      | code: u8 {
   all_placed    | 0
@@ -57,10 +75,11 @@ fn survey(
   calibrations: CalibrationServer,
   limits: Limits,
   asks_clocks: Bool,
-) -> List<Verdict> {
+  period: Period,
+) -> Findings {
   claim if succeeds {
     any LogServer.sightings(_) returned roll {
-      result.map(verdict => verdict.key) == roll.entries.keys()
+      result.verdicts.map(verdict => verdict.key) == roll.entries.keys()
     }
   }
 
@@ -87,20 +106,21 @@ fn survey(
   }
 
   claim if succeeds {
-    last placing.place_all returned verdicts and identical(result, verdicts)
+    last placing.place_all returned verdicts and identical(result.verdicts, verdicts)
   }
 
   setup = log.setup()
   limits.check(setup.moving)
   roll = log.sightings()
-  stamped = roll.readable()
   sighting_clocks: Clocks = if asks_clocks {
-    gather.clocks(calibrations, setup.robot, :sightings, timing.frames_to_ask(stamped))
+    gather.clocks(calibrations, setup.robot, :sightings, timing.frames_to_ask(roll))
   } else {
     :trusted
   }
 
-  sightings = timing.all_corrected(stamped, sighting_clocks)
+  total = roll.entries.size
+  kept = period.select(roll, sighting_clocks)
+  sightings = timing.all_corrected(kept.readable(), sighting_clocks)
   rig = gather.rig(calibrations, setup, sightings)
   instants = placing.instants_needed(sightings, rig)
   motion_clocks: Clocks = if asks_clocks {
@@ -110,7 +130,10 @@ fn survey(
   }
 
   recording = gather.recording(log, instants, motion_clocks, limits)
-  placing.place_all(roll, sighting_clocks, rig, recording)
+  Findings {
+    verdicts: placing.place_all(kept, sighting_clocks, rig, recording),
+    left_out: if period.is_whole_run() { none } else { total - kept.entries.size },
+  }
 }
 
 spec fn listing(verdicts: [Verdict]) -> [u8] {
@@ -140,7 +163,7 @@ spec fn exit_code_for(verdicts: [Verdict]) -> Int {
 }
 
 // Prints the counts to standard error, and returns the exit code.
-fn summarize(verdicts: [Verdict]) -> u8 {
+fn summarize(verdicts: [Verdict], left_out: Int?) -> u8 {
   claim result == exit_code_for(verdicts)
 
   placed = verdicts.count(verdict => verdict.outcome is :placed(_, _))
@@ -149,23 +172,27 @@ fn summarize(verdicts: [Verdict]) -> u8 {
   })
 
   counts: LogLine = "sightmap: {placed} placed, {verdicts.size - placed} rejected"
+  ending: LogLine = if left_out is some(count) { ", {count} left out" } else { "" }
   if unfetched > 0 {
-    return io.report(Exit.worth_rerun.code, "{counts}, {unfetched} of them because a server failed")
+    return io.report(
+      Exit.worth_rerun.code,
+      "{counts}, {unfetched} of them because a server failed{ending}",
+    )
   }
 
   io.report(
     if placed == verdicts.size { Exit.all_placed.code } else { Exit.some_rejected.code },
-    counts,
+    "{counts}{ending}",
   )
 }
 
 fn main() -> u8 {
   // Unless output was lost, it's exactly one line for each verdict, and the exit code sums them up.
-  claim every survey(_, _, _, _) returned verdicts {
+  claim every survey(_, _, _, _, _) returned findings {
     if print_report failed _ {
       result == 5
     } else {
-      io.printed() == listing(verdicts) and result == exit_code_for(verdicts)
+      io.printed() == listing(findings.verdicts) and result == exit_code_for(findings.verdicts)
     }
   }
 
@@ -175,7 +202,7 @@ fn main() -> u8 {
     after cli.read<Options>(_, _, _, _, _) returned _ { survey returned _ }
   }
 
-  claim before survey(_, _, limits, asks_clocks) {
+  claim before survey(_, _, limits, asks_clocks, _) {
     any cli.read<Options>(_, _, _, _, _) returned options {
       limits.choices == options.max_gap and asks_clocks == options.clocks
     }
@@ -186,11 +213,12 @@ fn main() -> u8 {
     return io.report(Exit.bad_setting.code, "sightmap: {e}")
   }
 
-  verdicts = survey(
+  Findings { verdicts, left_out } = survey(
     log,
     calibrations,
     Limits { choices: options.max_gap },
     options.clocks,
+    Period { since: options.since.last(), until: options.until.last() },
   ) catch e {
     return match e {
       DoesNotMove(stray) => io.report(
@@ -211,5 +239,5 @@ fn main() -> u8 {
     return io.report(Exit.output_lost.code, "sightmap: the report was cut short: {e}")
   }
 
-  summarize(verdicts)
+  summarize(verdicts, left_out)
 }

@@ -752,6 +752,109 @@ test "each clock is asked for once, and only if a sighting may need it" {
   })
 }
 
+// ## One period of a run
+
+// The options for a period of the cart's run.
+fn since(at_ms: Int) -> Text { "--since {cart_time(at_ms)}" }
+fn until(at_ms: Int) -> Text { "--until {cart_time(at_ms)}" }
+
+fn shuffled_cart() -> Records {
+  cart([from_cart("a", 3000), from_cart("b", 1000), from_cart("c", 6000), from_cart("d", 2000)])
+}
+
+fn routes_asked() -> List<Text> { Peers.calls.map(call => call.route[1]) }
+
+test "only the period's sightings have lines, in the log's order, and the rest are counted" {
+  (options, lines, counts) = each<(Text, List<Text>, Text)>(
+    ("{since(2000)} {until(6000)}", ["a 4 0", "d 3 0"], "2 placed, 0 rejected, 2 left out"),
+    (since(6000), ["c 8 0"], "1 placed, 0 rejected, 3 left out"),
+    (until(7000), ["a 4 0", "b 2 0", "c 8 0", "d 3 0"], "4 placed, 0 rejected, 0 left out"),
+  )
+  in_lab(shuffled_cart(), () => {
+    result = run_command("r1 {options}")
+    expect gist(result) == lines and result.exit_code == 0
+    expect result.stderr == "sightmap: {counts}\n"
+  })
+}
+
+test "a sighting may use samples from outside the period, but none is fetched for one left out" {
+  in_lab(cart([from_cart("a", 2050), from_cart("b", 12_000)]), () => {
+    result = run_command("r1 {since(2040)} {until(2060)}")
+    expect gist(result) == ["a 3.05 0"] and result.exit_code == 0
+    expect chains(result)[0][1].samples == (cart_time(2000), cart_time(2100))
+    for call in Peers.calls.filter(each => each.route[1] == "motion") {
+      expect time.parse(call.query["to"]) is some(end) and end <= cart_time(3000)
+    }
+  })
+}
+
+test "a rejection in the period exits with 1" {
+  in_lab(cart([from_cart("a", 2050), from_cart("b", 12_000)]), () => {
+    result = run_command("r1 {since(11_000)}")
+    expect gist(result) == ["b gap base"] and result.exit_code == 1
+    expect result.stderr == "sightmap: 0 placed, 1 rejected, 1 left out\n"
+  })
+}
+
+test "a period with no sightings has an empty report, and needs no mounts or motion" {
+  in_lab(cart([from_cart("a", 2050), from_cart("b", 12_000)]), () => {
+    expect run_command("r1 {since(20_000)}")
+      == CommandResult { exit_code: 0, stderr: "sightmap: 0 placed, 0 rejected, 2 left out\n" }
+    expect routes_asked() == ["rig", "sightings"]
+  })
+}
+
+test "the period goes by the true instant with --clocks, and by the stamp without" {
+  in_lab(early_cart([from_cart("a", 2020), from_cart("b", 3020)]), () => {
+    result = run_command("r1 {since(2000)} {until(3000)} --clocks")
+    expect gist(result) == ["b 3.98 0"] and times(result) == [corrected(3020, 2980)]
+    expect gist(run_command("r1 {since(2000)} {until(3000)}")) == ["a 3.02 0"]
+  })
+}
+
+test "the last --since and the last --until win" {
+  in_lab(shuffled_cart(), () => {
+    earlier = each("{since(9000)} {until(0)}", "{since(0)} {until(9000)}")
+    expect gist(run_command("r1 {earlier} {until(6000)} {since(2000)}")) == ["a 4 0", "d 3 0"]
+  })
+}
+
+test "a WHEN may be in any zone, and is cut to the microsecond" {
+  (options, lines) = each<(Text, List<Text>)>(
+    ("--since 2027-01-05T11:00:03.0000009+01:00", ["a 4 0", "c 8 0"]),
+    ("--since 2027-01-05T10:00:03.000001Z", ["c 8 0"]),
+    ("--until 2027-01-05T02:00:02.0000009-08:00", ["b 2 0"]),
+    ("--since 9999-12-31T23:59:59-08:00", []),
+  )
+  in_lab(shuffled_cart(), () => { expect gist(run_command("r1 {options}")) == lines })
+}
+
+test "the period is checked before the servers' addresses" {
+  both: List<Text> = ["--since", "--until"]
+  (options, named) = each<(Text, List<Text>)>(
+    ("--since 2027-01-05T11:00:00+01:00 --until 2027-01-05T10:00:00.000001Z", ["LOG_URL"]),
+    ("--since 10:00", ["--since"]),
+    ("--until 2027-01-05T10:00:00", ["--until"]),
+    ("--since 10:00 {since(0)}", ["--since"]),
+    ("--until 2027-01-05 {until(0)}", ["--until"]),
+    ("--since 2027-01-05T10:00:00Z --until 2027-01-05T11:00:00+01:00", both),
+    ("--since 2027-01-05T10:00:00.0000001Z --until 2027-01-05T10:00:00.0000009Z", both),
+    ("{since(0)} {until(1000)} {since(2000)}", both),
+  )
+  in_lab(Records {}, () => {
+    result = run_command("LOG_URL= patrol {options}")
+    expect result.exit_code == 2 and result.stdout == ""
+    expect (both + ["LOG_URL"]).filter(name => result.stderr.contains(name)) == named
+  })
+}
+
+test "the help describes both ends of the period" {
+  in_lab(Records {}, () => {
+    help = run_command("--help").stdout
+    expect help.contains("--since WHEN") and help.contains("--until WHEN")
+  })
+}
+
 // ## When the servers fail
 
 test "without the whole list of sightings there's no report" {

@@ -2,25 +2,23 @@
 import ./chain
 import ./clocks { Clocks, Offset }
 import ./fault { Fault }
-import ./sightings { Sighting }
+import ./sightings { Roll, Sighting }
 import ./wire
 
 // The true instant, and the id of the measurement that gave it.
 pub data Correction { seen: Moment, clock: Text }
 
 // A sighting in the map's own frame is placed whenever it was seen.
-pub fn frames_to_ask(sightings: [Sighting]) -> List<Text> {
-  claim every sighting in sightings {
-    sighting.frame == chain.map_frame or result.has(sighting.frame)
+pub fn frames_to_ask(roll: Roll) -> List<Text> {
+  claim every _, entry in roll.entries {
+    if entry is :seen(sighting) {
+      sighting.frame == chain.map_frame or result.has(sighting.frame)
+    }
   }
 
   var frames = Set<Text>()
-  for i, sighting in sightings {
-    invariant every done in sightings[..i] {
-      done.frame == chain.map_frame or frames.has(done.frame)
-    }
-
-    if sighting.frame != chain.map_frame { frames.add(sighting.frame) }
+  for _, entry in roll.entries {
+    if entry is :seen(sighting) and sighting.frame != chain.map_frame { frames.add(sighting.frame) }
   }
 
   frames.keys()
