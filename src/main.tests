@@ -408,7 +408,10 @@ fn check_line(text: Str, seen: Seen, expected: Expected) {
 
 fn check_against_model(seed: u64, asked: Asked) {
   records = model.random_records(seed)
-  listed = model.listed(records)
+  sightings = model.listed(records)
+  listed = sightings.filter(seen => not model.is_left_out(records, seen, asked))
+  has_period = asked.since is not none or asked.until is not none
+  ending = if has_period { ", {sightings.size - listed.size} left out" } else { "" }
   expected = listed.map(seen => model.expected(records, seen, asked))
   placed = expected.count(each => each is :position(_, _, _))
   in_lab(records, () => {
@@ -422,7 +425,7 @@ fn check_against_model(seed: u64, asked: Asked) {
         == Corrected { seen: correction.map(made => made.0), clock: correction.map(made => made.1) }
     }
 
-    expect result.stderr == "sightmap: {placed} placed, {listed.size - placed} rejected\n"
+    expect result.stderr == "sightmap: {placed} placed, {listed.size - placed} rejected{ending}\n"
     expect result.exit_code == if placed == listed.size { 0 } else { 1 }
   })
 }
@@ -852,6 +855,109 @@ test "the help describes both ends of the period" {
   in_lab(Records {}, () => {
     help = run_command("--help").stdout
     expect help.contains("--since WHEN") and help.contains("--until WHEN")
+  })
+}
+
+// The random runs' true instants are on a grid of 50 ms, from -0.7 to 10.6 s.
+type GridPoint = Int where -15 <= it <= 215
+
+// Either end may be open, and they may come in either order.
+fn with_period(clocks: Bool, one: GridPoint?, other: GridPoint?) -> Asked {
+  if one is some(a) and other is some(b) {
+    return Asked { clocks, since: ms(min(a, b) * 50), until: ms(max(a, b) * 50 + 50) }
+  }
+
+  Asked { clocks, since: one.map(at => ms(at * 50)), until: other.map(at => ms(at * 50)) }
+}
+
+test "the report of any period agrees with the model" (
+  seed: u64,
+  clocks: Bool,
+  one: GridPoint?,
+  other: GridPoint?,
+) {
+  check_against_model(seed, with_period(clocks, one, other))
+}
+
+test "a period agrees with the model on the runs that are known to have every fault of a clock" {
+  check_against_model(u64(each(0..40)), Asked { clocks: true, since: ms(3000), until: ms(7000) })
+}
+
+test "a period's lines are the whole run's, less those that say they were seen outside it" (
+  seed: u64,
+  clocks: Bool,
+  one: GridPoint?,
+  other: GridPoint?,
+) {
+  asked = with_period(clocks, one, other)
+  in_lab(model.random_records(seed), () => {
+    whole = run_command(Asked { clocks }.command_line())
+    expect run_command(asked.command_line()).stdout.lines() == whole.stdout.lines().filter(line => {
+      if not line.contains(`"at":`) or line.contains("sightings clock") { return true }
+
+      stamps = json.decode<Times>(line)
+      at = stamps.seen else stamps.at
+      (asked.since else at) <= at < (asked.until else at + 1s)
+    })
+  })
+}
+
+// The calls so far for mounts, motion and motion clocks.
+fn calls_for_links() -> List<Text> {
+  calls = Peers.calls.filter(call => {
+    call.query.has("frame") and call.query.get("stamps") != "sightings"
+  })
+
+  calls.map(call => "{call.route[1]} {call.query}").sorted()
+}
+
+test "a period asks about links just what a log without the other sightings would" (
+  seed: u64,
+  clocks: Bool,
+  one: GridPoint?,
+  other: GridPoint?,
+) {
+  (records, asked) = (model.random_records(seed), with_period(clocks, one, other))
+  sightings = records.sightings.filter(seen => not model.is_left_out(records, seen, asked))
+  in_lab(records, () => {
+    _ = run_command(asked.command_line())
+    calls = calls_for_links()
+    Peers.load(Records { ..records, sightings })
+    _ = run_command(Asked { clocks }.command_line())
+    expect calls == calls_for_links()
+  })
+}
+
+test "a clock that can't be fetched isn't passed off as a sighting outside the period" {
+  missing = Trouble { scope: :clock("cam", "sightings"), response: FakeResponse { status: 404 } }
+  records = early_cart([from_cart("a", 3020), from_cart("b", 3020, "map")])
+  in_lab(Records { ..records, troubles: [missing] }, () => {
+    result = run_command("r1 {until(3000)} --clocks")
+    expect gist(result) == ["a clock_unavailable cam"] and result.exit_code == 3
+    expect result.stderr
+      == "sightmap: 0 placed, 1 rejected, 1 of them because a server failed, 1 left out\n"
+  })
+}
+
+test "motion that can't be fetched outside the period costs nothing" {
+  bad = Trouble {
+    scope: :stretch(cart_time(3600), cart_time(10_000)),
+    response: FakeResponse { status: 500 },
+  }
+
+  records = cart([from_cart("a", 3000), from_cart("b", 3500)])
+  in_lab(Records { ..records, troubles: [bad] }, () => {
+    expect run_command("r1").exit_code == 3
+    result = run_command("r1 {until(3500)}")
+    expect gist(result) == ["a 4 0"] and result.exit_code == 0
+  })
+}
+
+test "an id with different records keeps its line, whichever of them are in the period" {
+  in_lab(cart([from_cart("a", each(1000, 3000)), from_cart("a", each(1500, 3500))]), () => {
+    result = run_command("r1 {since(2000)}")
+    expect gist(result) == ["a conflicting_sightings"] and result.exit_code == 1
+    expect result.stderr == "sightmap: 0 placed, 1 rejected, 0 left out\n"
   })
 }
 

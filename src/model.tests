@@ -25,17 +25,21 @@ pub data Asked {
   max_gap: Duration = 500ms,
   own_gaps: Map<Text, Duration> = Map(),
   clocks: Bool = false,
+  since: Moment? = none,
+  until: Moment? = none,
 }
 
 pub fn Asked.command_line(self) -> Text {
   own = @own_gaps.map((frame, max_gap) => " --max-gap {frame}={max_gap}").join("")
-  "r1{own} --max-gap {@max_gap}" + if @clocks { " --clocks" } else { "" }
+  since = if @since is some(at) { " --since {at}" } else { "" }
+  until = if @until is some(at) { " --until {at}" } else { "" }
+  "r1{own} --max-gap {@max_gap}{since}{until}" + if @clocks { " --clocks" } else { "" }
 }
 
 data Shift { used: Used, x: F64, y: F64, radians: F64 }
 data Refusal { reason: Text }
 
-// The records that get a line: the first with each id, and the first of each kind without one.
+// One record for each sighting: the first with each id, and the first of each kind without one.
 pub fn listed(records: Records) -> List<Seen> {
   var firsts = List<Seen>()
   for seen in records.sightings {
@@ -45,6 +49,14 @@ pub fn listed(records: Records) -> List<Seen> {
   }
 
   firsts
+}
+
+// It was seen before --since, or at or after --until.
+pub fn is_left_out(records: Records, seen: Seen, asked: Asked) -> Bool {
+  if expected(records, seen, asked) is :bad_record(_) { return false }
+
+  at = seen.at - lead(sighting_clock(records, seen, asked) catch _ { return false })
+  (asked.since is some(since) and at < since) or (asked.until is some(until) and at >= until)
 }
 
 // If several links are broken, this names the one that the program promises to: the sighting's own
