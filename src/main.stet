@@ -77,16 +77,27 @@ fn survey(
   asks_clocks: Bool,
   period: Period,
 ) -> Findings {
+  // Each of the log's sightings has a verdict, or else is outside the period and is counted.
   claim if succeeds {
     any LogServer.sightings(_) returned roll {
-      result.verdicts.map(verdict => verdict.key) == roll.entries.keys()
+      any placing.place_all(kept, sighting_clocks, _, _) returned _ {
+        period.selects(roll, sighting_clocks, kept)
+          and result.verdicts.map(verdict => verdict.key) == kept.entries.keys()
+          and if period.since is none and period.until is none {
+            identical(kept, roll) and result.left_out is none
+          } else {
+            result.left_out is some(count) and result.verdicts.size + count == roll.entries.size
+          }
+      }
     }
   }
 
   // The verdicts are about what was fetched, and the limits on gaps are those that were asked for.
-  claim before placing.place_all(roll, _, rig, recording) {
+  claim before placing.place_all(kept, sighting_clocks, rig, recording) {
     recording.limits == limits
-      and (any LogServer.sightings(_) returned fetched { identical(fetched, roll) })
+      and (any LogServer.sightings(_) returned fetched {
+        period.selects(fetched, sighting_clocks, kept)
+      })
       and (any gather.rig(_, _, _) returned fetched { identical(fetched, rig) })
       and any gather.recording(_, _, _, _) returned fetched { identical(fetched, recording) }
   }
@@ -130,6 +141,17 @@ fn survey(
   }
 
   recording = gather.recording(log, instants, motion_clocks, limits)
+  prove every _, entry in kept.entries {
+    if entry is :seen(sighting) {
+      every good: timing.Correction? {
+        if timing.is_true(good, sighting, sighting_clocks) {
+          any listed in sightings { identical(listed, timing.corrected(sighting, good)) }
+        }
+      }
+    }
+  }
+
+  prove every sighting in sightings { placing.was_fetched(sighting, rig, recording) }
   Findings {
     verdicts: placing.place_all(kept, sighting_clocks, rig, recording),
     left_out: if period.is_whole_run() { none } else { total - kept.entries.size },
@@ -202,9 +224,12 @@ fn main() -> u8 {
     after cli.read<Options>(_, _, _, _, _) returned _ { survey returned _ }
   }
 
-  claim before survey(_, _, limits, asks_clocks, _) {
+  claim before survey(_, _, limits, asks_clocks, period) {
     any cli.read<Options>(_, _, _, _, _) returned options {
-      limits.choices == options.max_gap and asks_clocks == options.clocks
+      limits.choices == options.max_gap
+        and asks_clocks == options.clocks
+        and period.since == options.since.last()
+        and period.until == options.until.last()
     }
   }
 

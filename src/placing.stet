@@ -149,7 +149,7 @@ pub spec fn is_right(
 // From here on, a sighting's `at` is its true instant.
 
 // Its chain's calibrations and motion were asked for.
-spec fn was_fetched(sighting: Sighting, rig: Rig, recording: Recording) -> Bool {
+pub spec fn was_fetched(sighting: Sighting, rig: Rig, recording: Recording) -> Bool {
   rig.is_closed() and rig.knows(sighting.frame) and every frame: Text {
     if needs_motion(sighting, rig, frame) { recording.covers(frame, sighting.at) }
   }

@@ -22,6 +22,8 @@ pub fn Roll.new() -> Roll {
   Roll { entries: Map() }
 }
 
+pub fn Roll.of(take entries: Map<Key, Entry>) -> Roll { Roll { entries } }
+
 pub fn Roll.add(edit self, take key: Key, take entry: Entry) {
   claim every other: Key {
     @entries.has(other) == ((old @entries).has(other) or other == old key)
@@ -46,10 +48,6 @@ pub fn Roll.add(edit self, take key: Key, take entry: Entry) {
   } else {
     @entries[key] = entry
   }
-}
-
-pub inline fn Roll.retain(edit self, keeps: fn(Entry) -> Bool) {
-  @entries.retain((_, entry) => keeps(entry))
 }
 
 pub fn Roll.readable(self) -> List<Sighting> {

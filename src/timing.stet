@@ -18,6 +18,12 @@ pub fn frames_to_ask(roll: Roll) -> List<Text> {
 
   var frames = Set<Text>()
   for _, entry in roll.entries {
+    invariant every key, done in roll.entries {
+      if not _rest.has(key) and done is :seen(sighting) {
+        sighting.frame == chain.map_frame or frames.has(sighting.frame)
+      }
+    }
+
     if entry is :seen(sighting) and sighting.frame != chain.map_frame { frames.add(sighting.frame) }
   }
 
@@ -71,10 +77,28 @@ pub fn correction(sighting: Sighting, clocks: Clocks) -> Correction? {
   Correction { seen, clock: offset.id }
 }
 
+// The stamp, less the measurement that was valid at it, if it needs one.
+pub spec fn was_seen_at(sighting: Sighting, clocks: Clocks, at: Moment) -> Bool {
+  if sighting.frame == chain.map_frame { return at == sighting.at }
+
+  (clocks.had(sighting.frame, none, sighting.at) and at == sighting.at) or any offset: Offset {
+    clocks.had(sighting.frame, offset, sighting.at) and at == sighting.at - offset.value
+  }
+}
+
 // This is none if the clock has no usable measurement. Unlike a correction's, it may be in any
 // year.
 pub fn true_instant(sighting: Sighting, clocks: Clocks) -> Moment? {
   proved require was_fetched(sighting, clocks)
+  claim if result is some(at) { was_seen_at(sighting, clocks, at) }
+  claim every at: Moment {
+    if was_seen_at(sighting, clocks, at) { result == at }
+  }
+
+  // It's the instant that the sighting is placed at.
+  claim every good: Correction? {
+    if is_true(good, sighting, clocks) { result == corrected(sighting, good).at }
+  }
 
   if sighting.frame == chain.map_frame { return sighting.at }
 
