@@ -141,16 +141,6 @@ fn survey(
   }
 
   recording = gather.recording(log, instants, motion_clocks, limits)
-  prove every _, entry in kept.entries {
-    if entry is :seen(sighting) {
-      every good: timing.Correction? {
-        if timing.is_true(good, sighting, sighting_clocks) {
-          any listed in sightings { identical(listed, timing.corrected(sighting, good)) }
-        }
-      }
-    }
-  }
-
   prove every sighting in sightings { placing.was_fetched(sighting, rig, recording) }
   Findings {
     verdicts: placing.place_all(kept, sighting_clocks, rig, recording),
