@@ -29,8 +29,9 @@
   else 500 ms. Every TIME has to be good, even one that a later one replaces.
 - A FRAME that doesn't move in the run's rig exits 2 before the sightings are asked for. The first
   such FRAME is named. One that moves is accepted even if no sighting needs it.
-- A WHEN is read as a server's time is. Every WHEN has to be good, even one that a later one
-  replaces. The last `--since` and the last `--until` are compared after they're cut.
+- A WHEN is read as a server's time is, so a few forms beyond RFC 3339 pass, such as the zone `+0100`.
+  Every WHEN has to be good, even one that a later one replaces. The last `--since` and the last
+  `--until` are compared after they're cut.
 - A sighting whose true instant isn't known is never left out, however far its stamp is from the
   period. That's one that's unreadable or disputed, or whose own clock has no usable measurement or
   couldn't be fetched. One whose true instant is outside the years 0000 to 9999 goes by that instant.

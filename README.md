@@ -20,9 +20,9 @@ Of two for one frame, or two bare ones, the last wins.
     tmp/main RUN --since 2027-01-05T10:00:00Z --until 2027-01-05T11:05:00+01:00
 
 A sighting that was seen before `--since`, or at or after `--until`, is left out. With `--clocks`,
-that goes by its true instant. Each option takes an RFC 3339 time with its zone, which is cut to the
-microsecond. Either may be given alone, and if one is repeated, the last wins. `--since` has to be
-earlier than `--until`.
+that goes by its true instant. Each option takes a WHEN: an RFC 3339 time with its zone, which is
+cut to the microsecond. Either may be given alone, and if one is repeated, the last wins. `--since`
+has to be earlier than `--until`.
 
 One that's left out has no line, and no mounts or motion are fetched for it. The whole list of
 sightings is still read, and with `--clocks`, so are the clocks that stamped them. The other lines
@@ -110,11 +110,14 @@ smaller `--max-gap` makes more requests, so a shorter stretch is enough.
 ## What's proved
 The proofs start from the records as they were decoded from the servers' answers.
 
-**Every sighting appears once**
+**Every sighting appears once, unless it was seen outside the period**
 - Every record in the list of sightings gets an entry. A later record never replaces an earlier one:
   an id is disputed if its records are read differently, and only then.
+- An entry is left out exactly when its true instant is known, and is before the last `--since`, or
+  at or after the last `--until`. So none is left out without those options, or if it's unreadable or
+  disputed, or its clock has no usable measurement or couldn't be fetched.
 - If the exit code is 0, 1 or 3, and help wasn't asked for, standard output is exactly one line for
-  each entry, in order.
+  each of the other entries, in order. What follows is proved of those, with a period or without.
 - That line has the sighting's id, and either its position or a reason and any link that broke.
 - The exit code is then 0 only if all were placed, 3 if a rejection blames a server, and otherwise 1.
 
@@ -155,12 +158,15 @@ The proofs start from the records as they were decoded from the servers' answers
 - That each request asks for the right run, frame, clock and times, that its pages are joined whole,
   and that each answer or failure is matched with its question and filed under its own frame.
 - That a clock is asked for once, and only if a sighting may need it.
+- That a sighting in the period has the very same line as it has without one, and that no mounts,
+  motion clock or motion are asked for on account of one that's left out.
 - That the robot and the moving frames are those of the log's rig, and that a limit for any other
   frame exits 2.
 - Retries, time limits and outages, including all of "When a server fails", under simulated faults.
   A run that's killed isn't checked.
 - Decoding the servers' JSON, including which sightings are unreadable and that no two names are
-  read alike, and reading the command line, including each `FRAME=TIME`.
+  read alike, and reading the command line, including each `FRAME=TIME` and WHEN, and that
+  `--since` is earlier than `--until`.
 - The floating-point arithmetic of shifts, turns and rounding, and converting degrees. The proofs
   call the same functions as the program does.
 - The word that's printed for each fault, the explanations, a line's `label`, `at`, `frame` and
@@ -168,8 +174,9 @@ The proofs start from the records as they were decoded from the servers' answers
 - Which link and fault is named when there are several.
 
 Random runs are compared with a plain model (src/model.tests) on positions, chains, true instants,
-broken links, reasons, counts and exit codes. test/one_hour.py runs the built program on a made-up
-robot whose true answer is known, and test/skewed_hour.py does so with three wrong clocks.
+broken links, reasons, periods, counts and exit codes. test/one_hour.py runs the built program on a
+made-up robot whose true answer is known, and test/skewed_hour.py does so with three wrong clocks.
+test/five_minutes.py picks five minutes out of 300,000 sightings.
 
 ## What's checked as it runs
 Coordinates and angles have to be finite, and ids, sighted frames and calibrations' parents can't be
