@@ -108,67 +108,72 @@ each second, that's about 45 minutes of motion that's refused at once, or 8 minu
 smaller `--max-gap` makes more requests, so a shorter stretch is enough.
 
 ## What's proved
-The proofs start from the records as they were decoded from the servers' answers.
+These rules are proved of the records that were fetched and read. That those are the right records,
+and all of them, is only tested. So is the arithmetic that gives `x` and `y`.
 
 **Every sighting appears once, unless it was seen outside the period**
-- Every record in the list of sightings gets an entry. A later record never replaces an earlier one:
-  an id is disputed if its records are read differently, and only then.
-- An entry is left out exactly when its true instant is known, and is before the last `--since`, or
+- No record in the list of sightings is dropped, or replaced by a later one. Records with the same id
+  are one sighting, which is `conflicting_sightings` exactly when they're read differently. Fields
+  that the program ignores aren't compared.
+- A sighting is left out exactly when its true instant is known, and is before the last `--since`, or
   at or after the last `--until`. So none is left out without those options, or if it's unreadable or
-  disputed, or its clock has no usable measurement or couldn't be fetched.
+  conflicting, or its clock has no usable measurement or couldn't be fetched.
 - If the exit code is 0, 1 or 3, and help wasn't asked for, standard output is exactly one line for
-  each of the other entries, in order. What follows is proved of those, with a period or without.
+  each of the other sightings. The rules below are about those, with a period or without.
 - That line has the sighting's id, and either its position or a reason and any link that broke.
-- The exit code is then 0 only if all were placed, 3 if a rejection blames a server, and otherwise 1.
+- The exit code is then 0 if all were placed, 3 if a rejection blames a server, and otherwise 1.
 
 **A placed sighting**
 - It went through every link of an unbroken chain from its own frame to the map, and every link was
   read at one true instant.
-- That's its stamp, less the one measurement of its clock that was valid at the stamp. Any line,
-  placed or rejected, has `seen` and `clock` exactly when a measurement corrected its time.
+- The true instant is its stamp, less the one measurement of its clock that was valid at the stamp.
+  Any line, placed or rejected, has `seen` and `clock` exactly when a measurement corrected its time.
 - Each moving link is read at that instant, plus the one measurement of its own motion clock that
-  was valid then. With `--clocks`, a clock that's needed goes uncorrected only if its list is empty.
-  Without it, none is corrected.
-- Among a link's fetched samples, a pose comes from one at that very stamp or from the two around
-  it, and never from two with a long gap, a reset or a change of clock measurement between them.
-  That goes by the times and epochs that the server gave, which samples keep.
-- A link's limit on gaps is the command line's last for its frame, or else the last bare one, or
+  was valid then.
+- With `--clocks`, a clock that's needed goes uncorrected only if its list is empty. Without it, none
+  is corrected.
+- A moving link's pose comes from a sample at that very time, or from the two around it. It never
+  comes from two with a long gap, a reset or a change of clock measurement between them.
+- A link's limit on gaps is the last `--max-gap` for its frame, or else the last with no frame, or
   else 500ms.
 - A sample isn't used if a different one has the same time.
-- An interpolated angle is on the short arc, and as far along it as the time is.
+- An interpolated angle turns the short way, in step with the time.
 - A calibration is used only if it had begun, hadn't expired and hadn't been replaced at the
-  sighting's true instant. So is a clock's measurement, at the time that it's looked up for.
+  sighting's true instant. The same goes for a clock's measurement, at the time that it's looked up
+  for.
 
-**A rejected sighting**
-- The link that it names is on its own chain, and the fault is true of that link's fetched records
-  at that instant. Or else it names just its own frame, and the fault is true of its own clock.
+**A rejected sighting, if its record is readable and not conflicting**
+- It names a link on its own chain, and that link had that fault at that instant. Or else it names
+  just its own frame, and its own clock had that fault.
 - A sighting with a good clock and a good chain is placed, unless its position or its time
-  overflows. Good samples and a valid measurement with no rival are never refused.
+  overflows. Good samples, and a valid measurement that no other conflicts with, are never refused.
 
 **Fetching**
-- A rig is used only if none of its moving frames or their parents has an empty name.
-- Every frame that a chain can reach has been looked up, and so has every clock that's needed. Every
-  stamp at which a chain needs motion has a request's answer or failure. Placing never panics, and
-  following a chain always ends.
-- A list is used only if none of its calls failed, each had status 200, and one said that it was the
-  last page. A request for motion, calibrations or a clock that failed is kept as a failure, and not
+- Every calibration, clock and stretch of motion that a sighting needs has an answer or a failure
+  before placing begins. The failure may be that it wasn't asked for: when the program gives up on a
+  server is only tested.
+- A list is used only if every page that was asked for came with status 200, and one said that it was
+  the last. A request for motion, calibrations or a clock that failed is kept as a failure, and not
   as an empty list.
+- No moving frame that's used has an empty name, or a parent with one.
+- Placing never panics, and following a chain always ends.
 
 ## What's only tested
 - That each request asks for the right run, frame, clock and times, that its pages are joined whole,
   and that each answer or failure is matched with its question and filed under its own frame.
+- That the lines are in the log's order.
 - That a clock is asked for once, and only if a sighting may need it.
 - That a sighting in the period has the very same line as it has without one, and that no mounts,
   motion clock or motion are asked for on account of one that's left out.
-- That the robot and the moving frames are those of the log's rig, and that a limit for any other
-  frame exits 2.
+- That the robot and the moving frames are those of the log's rig, that a rig with an empty name is
+  refused, and that a limit for a frame that doesn't move exits 2.
 - Retries, time limits and outages, including all of "When a server fails", under simulated faults.
   A run that's killed isn't checked.
 - Decoding the servers' JSON, including which sightings are unreadable and that no two names are
   read alike, and reading the command line, including each `FRAME=TIME` and WHEN, and that
   `--since` is earlier than `--until`.
-- The floating-point arithmetic of shifts, turns and rounding, and converting degrees. The proofs
-  call the same functions as the program does.
+- The floating-point arithmetic: a position between two samples, shifts, turns, rounding and
+  converting degrees. The proofs call the same functions as the program does.
 - The word that's printed for each fault, the explanations, a line's `label`, `at`, `frame` and
   `chain`, and the counts on standard error.
 - Which link and fault is named when there are several.
