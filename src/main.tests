@@ -1232,6 +1232,34 @@ test "ten bad minutes of the hour cost only their own sightings" {
   })
 }
 
+// The trouble is a stretch of the log, which may only cost the sightings within 31 s of it.
+fn check_bad_stretch(records: Records, start: Moment, end: Moment, response: FakeResponse) {
+  in_lab(records, () => {
+    healthy = run_command("r1")
+    result = run_with(records, [Trouble { scope: :stretch(start, end), response }])
+    (lines, healthy_lines) = (result.stdout.lines(), healthy.stdout.lines())
+    expect healthy.exit_code == 0 and result.exit_code == 3
+    expect lines.size == records.sightings.size
+    for i, seen in records.sightings {
+      expect lines[i] == healthy_lines[i]
+        or (start - 31s <= seen.at <= end + 31s and lacks_motion(lines[i]))
+      expect not is_unasked(lines[i])
+    }
+  })
+}
+
+test "with jitter, or a sighting every 2s, a bad stretch doesn't cost the rest of the hour" {
+  set_time_limit(120s)
+  sightings = each(
+    List.filled_by(3600, i => ahead("s{i}", i * 1000 + i % 2, "base")),
+    List.filled_by(1800, i => ahead("s{i}", i * 2000, "base")),
+  )
+  (length, response) =
+    each((10m, FakeResponse { status: 504 }), (1m, FakeResponse { delay_ms: 11_000 }))
+  start = ms(600_000)
+  check_bad_stretch(Records { ..the_hour(), sightings }, start, start + length, response)
+}
+
 test "a server that's busy for 5s costs none of the hour" {
   set_time_limit(120s)
   (peer, earlier_calls, frame) =
