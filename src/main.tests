@@ -1260,6 +1260,37 @@ test "with jitter, or a sighting every 2s, a bad stretch doesn't cost the rest o
   check_bad_stretch(Records { ..the_hour(), sightings }, start, start + length, response)
 }
 
+// These are the longest stretches that README.md says won't cost the rest of a frame, and two short
+// ones.
+table BadStretch  | length: Duration | status: Int | delay_ms: Int {
+  briefly_refused | 10m              | 504         | 0
+  briefly_hung    | 1m               | 200         | 11_000
+  long_refused    | 40m              | 504         | 0
+  long_hung       | 6m               | 200         | 11_000
+}
+
+type Step = Int where 0 <= it <= 35_000
+type Steps = List<Step> where 1 <= it.size <= 4
+
+test "however the sightings are spaced, a bad stretch costs only those within 31s of it" (
+  steps: Steps,
+  bad: BadStretch,
+  start_second: u8,
+) {
+  set_time_limit(120s)
+  start = ms(Int(start_second) * 1000)
+  var records = Records { page_size: 1000 }, at = ms(0)
+  while at < start + bad.length + 10m {
+    count = records.sightings.size
+    records.sightings.push(Seen { ..ahead("s{count}", 0, "base"), at })
+    records.samples.push(still(at))
+    at += 750ms + steps[count % steps.size] * 1ms
+  }
+
+  response = FakeResponse { status: bad.status, delay_ms: bad.delay_ms }
+  check_bad_stretch(records, start, start + bad.length, response)
+}
+
 test "a server that's busy for 5s costs none of the hour" {
   set_time_limit(120s)
   (peer, earlier_calls, frame) =

@@ -33,6 +33,14 @@ pub fn around(instants: [Moment], max_gap: Duration) -> List<Window> {
     any window in result { window.serves(at) }
   }
 
+  // However the instants are spaced, a stretch of the log meets only a few windows, and none of
+  // them reaches far beyond it.
+  claim every i in 1..result.size {
+    result[i].first - result[i - 1].first > max_gap * max_gaps_per_window
+  }
+
+  claim every window in result { window.last - window.first <= max_gap * max_gaps_per_window }
+
   var windows = List<Window>()
   sorted = instants.sorted()
   for i, at in sorted {
