@@ -73,8 +73,10 @@
   string. It speaks of a surrogate pair only if there's half of one.
 - A sighting is unreadable if its time, in UTC, is outside the years 0000 to 9999. Motion is only
   asked for within those years.
+- A request for motion serves the earliest sighting that's left, and all those up to 60 times its
+  link's limit later. It asks for all the motion between them, needed or not.
 - One unreadable calibration or clock measurement makes its whole list unavailable. One unreadable
-  sample does that to its request, which serves sightings up to 60 times its link's limit apart.
+  sample does that to its request.
 - A call is tried up to four times, for 10 s each, and up to eight run at once. Those retries are
   rationed once a server has failed many calls for 10 to 20 s. A Retry-After is obeyed between them,
   unless that would take the call past 50 s.

@@ -102,10 +102,14 @@ A failed request costs only the sightings that needed it, within these limits:
   on. The sightings clocks are a round, and so are the motion clocks.)
 - If the server stays down or hangs, that frame or round is over within three minutes.
 
-An outage can't always be told from a very long bad stretch of the log. One that takes over 60 s to
-get through costs the rest of its frame, on a rerun too. With the default `--max-gap` and a sighting
-each second, that's about 45 minutes of motion that's refused at once, or 8 minutes that hangs. A
-smaller `--max-gap` makes more requests, so a shorter stretch is enough.
+With the default `--max-gap`, one request for motion serves the sightings of up to 30 s, so a bad
+stretch of the log costs only those within 31 s of it.
+
+But an outage can't always be told from a very long bad stretch. One that takes over 60 s to get
+through costs the rest of its frame, on a rerun too. That takes about 45 minutes of motion that's
+refused at once, or 8 minutes that hangs, and more if sightings are rare. However they're spaced, 40
+minutes or 6 are too short. A refusal that's slow, or has a Retry-After, can take as long as a hang.
+A smaller `--max-gap` makes more requests, so a shorter stretch is enough.
 
 ## What's proved
 These rules are proved of the records that were fetched and read. That those are the right records,

@@ -1017,9 +1017,9 @@ test "among many requests for motion, each sighting gets its own, and a bad one 
   bad = each(0, 7, 8, 19)
   var records = Records {}
   for i in 0..20 {
-    records.sightings.push(ahead("s{i}", i * 10_000, "base"))
+    records.sightings.push(ahead("s{i}", i * 60_000, "base"))
     x = if i == bad { F64.nan() } else { F64(i) }
-    records.samples.push(("base", Sampled { at: ms(i * 10_000), x, y: 0.0, degrees: 0.0 }))
+    records.samples.push(("base", Sampled { at: ms(i * 60_000), x, y: 0.0, degrees: 0.0 }))
   }
 
   in_lab(records, () => {
@@ -1063,7 +1063,7 @@ test "a call that hangs is tried four times, for 10s each" {
 }
 
 test "a log server that hangs isn't waited on for every window" {
-  in_lab(drive(List.filled_by(100, i => ahead("s{i}", i * 10_000, "base"))), () => {
+  in_lab(drive(List.filled_by(100, i => ahead("s{i}", i * 60_000, "base"))), () => {
     set_peer_behavior("log", Behavior { path: "/motion", response: :stall })
     since = checkpoint()
     expect gist(run_command("r1")) == List.filled_by(100, i => "s{i} motion_unavailable base")
@@ -1072,7 +1072,7 @@ test "a log server that hangs isn't waited on for every window" {
 }
 
 test "a sighting whose motion was never asked for says so" {
-  in_lab(drive(List.filled_by(17, i => ahead("s{i}", i * 10_000, "base"))), () => {
+  in_lab(drive(List.filled_by(17, i => ahead("s{i}", i * 60_000, "base"))), () => {
     set_peer_behavior("log", Behavior { path: "/motion", response: :status(504), delay: 9s })
     lines = run_command("r1").stdout.lines()
     expect lines.map(line => json.parse(line).at("explanation").text()) == List.filled_by(17, i => {

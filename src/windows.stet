@@ -2,7 +2,8 @@
 // and the motion far from any instant is never fetched.
 
 // A failed request costs all of its window's sightings, so a window spans only so many times the
-// longest allowed gap.
+// longest allowed gap. It takes every instant in that span, even if the motion between them isn't
+// needed, since a bad stretch that fails many requests can't be told from an outage.
 const max_gaps_per_window = 60
 
 // The first and last instants that it serves.
@@ -55,9 +56,7 @@ pub fn around(instants: [Moment], max_gap: Duration) -> List<Window> {
         and window.last - window.first <= max_gap * max_gaps_per_window
     }
 
-    if edit windows.last() is some(window)
-        and at - window.last <= max_gap * 2
-        and at - window.first <= max_gap * max_gaps_per_window {
+    if edit windows.last() is some(window) and at - window.first <= max_gap * max_gaps_per_window {
       window.last = at
     } else {
       windows.push(Window { first: at, last: at })

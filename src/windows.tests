@@ -1,8 +1,8 @@
 fn ms(count: Int) -> Moment { Moment.from_ms(count) }
 
-test "instants share a window when their samples would overlap" {
-  expect around([ms(2001), ms(0), ms(1000), ms(0)], 500ms)
-    == [Window { first: ms(0), last: ms(1000) }, Window { first: ms(2001), last: ms(2001) }]
+test "instants share a window for 60 times the limit, however far apart they are" {
+  expect around([ms(30_001), ms(0), ms(30_000), ms(0)], 500ms)
+    == [Window { first: ms(0), last: ms(30_000) }, Window { first: ms(30_001), last: ms(30_001) }]
   expect around([], 500ms).is_empty()
 }
 
