@@ -961,6 +961,28 @@ test "an id with different records keeps its line, whichever of them are in the 
   })
 }
 
+// ## Epochs and leap seconds
+
+test "an epoch may be as large as 64 bits can hold, and no larger" {
+  (before, after, line, exit_code) = each<(Text, Text, Text, Int)>(
+    ("9223372036854775808", "9223372036854775808", "a 4.05 0", 0),
+    ("18446744073709551615", "18446744073709551615", "a 4.05 0", 0),
+    ("18446744073709551614", "18446744073709551615", "a reset base", 1),
+    ("-1", "18446744073709551615", "a reset base", 1),
+    ("18446744073709551616", "18446744073709551616", "a motion_unavailable base", 3),
+  )
+  items = List.filled_by(101, i => {
+    (x, epoch) = (F64(i) / 10.0, if i <= 30 { before } else { after })
+    "\{\"at\":\"{cart_time(i * 100)}\",\"x\":{x},\"y\":0,\"degrees\":0,\"epoch\":{epoch}}"
+  })
+
+  in_lab(cart([from_cart("a", 3050)]), () => {
+    set_peer_behavior("log", Behavior { path: "/motion", body: "\{\"items\":[{items.join(",")}]}" })
+    result = run_command("r1")
+    expect gist(result) == [line] and result.exit_code == exit_code
+  })
+}
+
 // ## When the servers fail
 
 test "without the whole list of sightings there's no report" {
