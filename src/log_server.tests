@@ -76,6 +76,41 @@ test "an epoch is kept exactly, however large or negative" {
   }
 }
 
+table Spelling | ending: Str | is_readable: Bool {
+  digits       | ""          | true
+  with_point   | ".0"        | true
+  fraction     | ".01"       | false
+  exponent     | "e0"        | false
+  scientific   | ".0E+0"     | false
+}
+
+// The first is of any sign and size up to 2^64. The second is the same, or is one that a narrower
+// number would take for it.
+test "two epochs are the same only if they're the same number" (bits: u64, is_negative: Bool) {
+  two_to_64 = i128(u64.max_value()) + 1
+  first = if is_negative { i128(bits) - two_to_64 } else { i128(bits) }
+  second = first + each<i128>(0, 1, -1, 1 << 32, two_to_64 / 2, two_to_64, -two_to_64)
+  spelling = each(Spelling.all)
+  var http = listing([
+    `{"at":"1970-01-01T00:00:00Z","x":0,"y":0,"degrees":0,"epoch":` + "{first}}",
+    `{"at":"1970-01-01T00:00:02Z","x":2,"y":0,"degrees":0,"epoch":` + "{second}{spelling.ending}}",
+  ])
+
+  (start, end) = (Moment.epoch(), Moment.epoch() + 2s)
+  with Http = edit http {
+    if not spelling.is_readable
+        or min(first, second) < -9223372036854775808
+        or max(first, second) > 18446744073709551615 {
+      expect server().motion("base", start, end) fails service.Failure { is_outage: false, .. }
+    } else if first == second {
+      expect server().motion("base", start, end).read(start + 1s, 2s).pose.x == 1.0
+    } else {
+      track = server().motion("base", start, end)
+      expect track.read(start + 1s, 2s) fails :reset(start, end)
+    }
+  }
+}
+
 test "a sighting is read with its own frame, point and label" {
   var http = listing([
     `{"id":"a","at":"1969-12-31T23:59:59Z","frame":"Cam 2","x":-1.5,"y":2,"label":"cup","z":3}`,
