@@ -34,6 +34,10 @@ are placed wrongly, with no warning.
 
     {"at": "2027-01-05T10:00:00Z", "x": 10, "y": 4, "degrees": 90, "epoch": 0}
 
+An `epoch` can be from -9223372036854775808 to 18446744073709551615. It's read exactly, and two are
+the same only if they're the same number, as `7` and `7.0` are. One outside that range, or with an
+exponent, is unreadable, and fails the list.
+
 ## The calibration server
 `/mounts?robot=ROBOT&frame=FRAME` lists every measurement of a fixed frame, and is an empty list for
 a frame that has none. One applies from `valid_from` until just before a later one's `valid_from`,

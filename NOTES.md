@@ -47,8 +47,10 @@
 - A sightings clock is asked for if a readable sighting is in its frame, other than `map`. A motion
   clock is asked for if its link is on a whole chain. Nothing more is asked for a sighting whose own
   clock has a fault, and no motion for an instant at which its link's clock has one.
-- Each sample has an `epoch`, which changes at every reset. Poses after a reset are trusted: it's
-  the log's duty to give every pose in its parent frame.
+- Each sample has an `epoch`, which changes at every reset. It's a whole number from
+  -9223372036854775808 to 18446744073709551615 with no exponent, or else is unreadable. Only zeros
+  may follow its point.
+- Poses after a reset are trusted: it's the log's duty to give every pose in its parent frame.
 - An older calibration or clock measurement doesn't come back when a newer one expires, so the
   sighting is rejected.
 - Exactly half a turn has no short way around, so the sighting is rejected.

@@ -189,6 +189,7 @@ test/five_minutes.py picks five minutes out of 300,000 sightings.
 
 ## What's checked as it runs
 Coordinates and angles have to be finite, and ids, sighted frames and calibrations' parents can't be
-empty, or their record is unreadable. So is a sighting outside the years 0000 to 9999, and an
-`ahead_us` that isn't whole or is over a day. Converting a finite angle is checked on every call,
+empty, or their record is unreadable. So is a sighting outside the years 0000 to 9999, an `ahead_us`
+that isn't whole or is over a day, and an `epoch` that isn't whole, has an exponent or is outside
+-9223372036854775808 to 18446744073709551615. Converting a finite angle is checked on every call,
 and would panic if it failed.

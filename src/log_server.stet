@@ -16,7 +16,26 @@ pub data Setup { robot: Text, moving: Map<Text, Text> }
 data RigRecord is Json { robot: Name, moving: RawJson }
 data IdRecord is Json { id: Name }
 data SightingRecord is Json { at: Writable, frame: Name, x: Finite, y: Finite, label: Text? }
-data SampleRecord is Json { at: Moment, x: Finite, y: Finite, degrees: Finite, epoch: Int }
+data SampleRecord is Json { at: Moment, x: Finite, y: Finite, degrees: Finite, epoch: Epoch }
+
+// A log may keep its epochs in 64 bits with a sign or without. The JSON reader has no number that
+// holds both, so this reads the digits.
+data Epoch { number: i128 }
+
+Epoch is StandIn {
+  rejection = "must be a whole number from -2^63 to 2^64 - 1, with no exponent"
+
+  fn stand_in(self) -> RawJson {
+    RawJson.read_json("{@number}") else panic("a number is JSON")
+  }
+
+  fn from_stand_in(take raw: RawJson) -> Epoch? {
+    (whole, fraction) = raw.text().cut('.')
+    number = i128.parse(whole) catch _ { return none }
+    is_whole = (fraction else "").bytes.all(digit => digit == '0')
+    if is_whole and Int.min_value() <= number <= u64.max_value() { Epoch { number } } else { none }
+  }
+}
 
 pub fn LogServer.setup(self) -> Setup {
   // Both ends of every moving link have a name that a rejection can give.
@@ -121,12 +140,12 @@ pub fn LogServer.motion(self, frame: Str, start: Moment, end: Moment) -> Track {
   Track(records.map(record => Sample {
     at: record.at,
     pose: wire.to_pose(record.x, record.y, record.degrees),
-    epoch: record.epoch,
+    epoch: record.epoch.number,
   }))
 }
 
 fn nearest_writable(at: Moment) -> Writable { min(max(at, wire.earliest), wire.latest) }
 
 spec fn SampleRecord.gives(self, sample: Sample) -> Bool {
-  sample.at == @at and sample.epoch == @epoch and wire.is_pose(sample.pose, @x, @y, @degrees)
+  sample.at == @at and sample.epoch == @epoch.number and wire.is_pose(sample.pose, @x, @y, @degrees)
 }

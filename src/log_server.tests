@@ -68,6 +68,26 @@ test "a label that was cut inside an emoji doesn't cost its sighting" {
   }
 }
 
+test "an epoch that isn't a number fails the call, and is told what it must be" {
+  epoch = each(`"5"`, "null", "true", "[5]", "1e3", "1".repeat(50))
+  var http = listing([`{"at":"1970-01-01T00:00:01Z","x":1,"y":2,"degrees":0,"epoch":` + "{epoch}}"])
+  with Http = edit http {
+    expect server().motion("base", Moment.epoch(), Moment.epoch()) fails service.Failure {
+      why: `the answer can't be read: "items[0].epoch": `
+        + "must be a whole number from -2^63 to 2^64 - 1, with no exponent",
+      is_outage: false,
+    }
+  }
+}
+
+test "minus zero is the epoch 0" {
+  epoch = each("-0", "-0.000")
+  var http = listing([`{"at":"1970-01-01T00:00:01Z","x":1,"y":2,"degrees":0,"epoch":` + "{epoch}}"])
+  with Http = edit http {
+    expect server().motion("base", Moment.epoch(), Moment.epoch()).samples[0].epoch == 0
+  }
+}
+
 test "an epoch is kept exactly, however large or negative" {
   epoch = each(Int.min_value(), -1, 0, (1 << 53) + 1, Int.max_value())
   var http = listing([`{"at":"1970-01-01T00:00:01Z","x":1,"y":2,"degrees":0,"epoch":` + "{epoch}}"])

@@ -7,7 +7,7 @@ import ./pose { Pose }
 pub type MaxGap = Duration where it > 0s, "has to be more than 0s"
 
 // `epoch` changes whenever the frame's position is reset.
-pub data Sample { at: Moment, pose: Pose, epoch: Int }
+pub data Sample { at: Moment, pose: Pose, epoch: i128 }
 
 // A pose, and the times of the samples that it came from. They're equal if it needed only one.
 pub data Reading { pose: Pose, before: Moment, after: Moment }
