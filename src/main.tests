@@ -843,6 +843,10 @@ test "the period is checked before the servers' addresses" {
     ("--since 2027-01-05T10:00:00Z --until 2027-01-05T11:00:00+01:00", both),
     ("--since 2027-01-05T10:00:00.0000001Z --until 2027-01-05T10:00:00.0000009Z", both),
     ("{since(0)} {until(1000)} {since(2000)}", both),
+    ("--since 2016-12-31T23:59:60Z", ["--since"]),
+    ("--until 2017-01-01T00:59:60.5+01:00", ["--until"]),
+    ("--since 2016-12-31T23:59:60Z --since 2027-01-05T10:00:00Z", ["--since"]),
+    ("--since 2016-12-31T23:59:59.999999Z --until 2017-01-01T00:00:00Z", ["LOG_URL"]),
   )
   in_lab(Records {}, () => {
     result = run_command("LOG_URL= patrol {options}")
@@ -980,6 +984,34 @@ test "an epoch may be as large as 64 bits can hold, and no larger" {
     set_peer_behavior("log", Behavior { path: "/motion", body: "\{\"items\":[{items.join(",")}]}" })
     result = run_command("r1")
     expect gist(result) == [line] and result.exit_code == exit_code
+  })
+}
+
+test "a sample in a leap second isn't taken for one in the next second" {
+  items = [
+    `{"at":"2016-12-31T23:59:60.5Z","x":0.5,"y":0,"degrees":0,"epoch":0}`,
+    `{"at":"2017-01-01T00:00:00.4Z","x":1.4,"y":0,"degrees":0,"epoch":0}`,
+    `{"at":"2017-01-01T00:00:00.6Z","x":1.6,"y":0,"degrees":0,"epoch":0}`,
+  ]
+  at = time.parse("2017-01-01T00:00:00.5Z") else panic("it's a time")
+  in_lab(cart([Seen { ..from_cart("a", 0, "base"), at }]), () => {
+    set_peer_behavior("log", Behavior { path: "/motion", body: "\{\"items\":[{items.join(",")}]}" })
+    result = run_command("r1")
+    expect gist(result) == ["a motion_unavailable base"] and result.exit_code == 3
+    expect result.stdout.contains(`"link":{"frame":"base","parent":"map"}`)
+  })
+}
+
+test "a sighting in a leap second is unreadable, and costs no other" {
+  rewrite = Rewrite {
+    route: "sightings",
+    original: "{cart_time(1000)}",
+    replacement: "2016-12-31T23:59:60.5Z",
+  }
+
+  in_lab(Records { ..cart([from_cart("a", 1000), from_cart("b", 3000)]), rewrite }, () => {
+    result = run_command("r1")
+    expect gist(result) == ["a unreadable_sighting", "b 4 0"] and result.exit_code == 1
   })
 }
 
