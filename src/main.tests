@@ -1015,6 +1015,53 @@ test "a sighting in a leap second is unreadable, and costs no other" {
   })
 }
 
+// Each place where the program is given a time, and which one `with_time` puts there.
+table TimePlace | route: Str  | at_ms: Int {
+  sighting      | "sightings" | 3001
+  sample        | "motion"    | 2800
+  mount_start   | "mounts"    | 0
+  mount_end     | "mounts"    | 9001
+  clock_start   | "clocks"    | 0
+  clock_end     | "clocks"    | 9001
+  period_start  | ""          | 1
+  period_end    | ""          | 9002
+}
+
+// The exit code and the report's gist, when that text is in the time's place.
+fn TimePlace.with_time(self, text: Str) -> (Int, List<Text>) {
+  var records = early_cart([from_cart("a", 3001)])
+  records.mounts[0].1.valid_until = cart_time(9001)
+  records.sighting_clocks[0].1.valid_until = cart_time(9001)
+  original = "{cart_time(@at_ms)}"
+  Peers.load(Records { ..records, rewrite: Rewrite { route: @route, original, replacement: text } })
+  result = run_command("r1 --clocks {since(1)} {until(9002)}".replace(original, "'{text}'"))
+  (result.exit_code, gist(result))
+}
+
+type Year = Int where 1 <= it <= 9998
+type ZoneMinutes = Int where -1440 < it < 1440
+
+test "wherever a time comes, one in a leap second fares as one that isn't a time" (
+  year: Year,
+  is_june: Bool,
+  zone: ZoneMinutes,
+  fraction: u32?,
+) {
+  place = each(TimePlace.all)
+  day = if is_june { "06-30" } else { "12-31" }
+  minute = time.parse("{year.zero_pad(4)}-{day}T23:59:00Z") else panic("it's a time")
+  start = "{minute + zone * 1m}"[..17]
+  sign = if zone < 0 { "-" } else { "+" }
+  end = (fraction.map(digits => ".{digits}") else "")
+    + "{sign}{(zone.abs() / 60).zero_pad(2)}:{(zone.abs() % 60).zero_pad(2)}"
+
+  in_lab(Records {}, () => {
+    unreadable = place.with_time("yesterday")
+    expect place.with_time("{start}60{end}") == unreadable
+    expect place.with_time("{start}59{end}") != unreadable
+  })
+}
+
 // ## When the servers fail
 
 test "without the whole list of sightings there's no report" {
