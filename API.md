@@ -1,7 +1,8 @@
 # What the two servers have to answer
 
 Every call is a GET that's answered with status 200 and JSON. Other fields are ignored. Times are
-RFC 3339, and are cut to the microsecond. Names, ids and cursors are strings.
+RFC 3339, and are cut to the microsecond. One whose seconds are 60, as in a leap second, is
+unreadable. Names, ids and cursors are strings.
 
 A page that isn't JSON is never salvaged. One bare `NaN`, as Python writes, or one byte that isn't
 UTF-8 fails its whole list, and if that's the sightings there's no report. Send null for a number

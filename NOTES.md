@@ -22,6 +22,7 @@
 9. When every request succeeds, a sighting that was seen in the period has the same line as it has
    without `--since` and `--until`.
 10. Without `--since` and `--until`, nothing is left out, and the counts don't speak of it.
+11. A time or an epoch is never taken for a different one, beyond cutting to the microsecond.
 
 ## Other rules
 - The servers' APIs are those of API.md, in metres and degrees, with no sign-in.

@@ -49,6 +49,12 @@ measurements means that a clock is right, and a sighting in `map` needs none.
 Stamps that a clock repeats by stepping back can't be told apart. A sighting or a sample with such a
 stamp may be taken for one from the other side of the step, with no warning.
 
+## Leap seconds
+A time whose seconds are 60 is refused, as any unreadable time is. A sighting with one is an
+`unreadable_sighting`, a sample or a measurement with one fails its whole list, and such a WHEN exits
+2. A leap second between two samples isn't counted, so they're taken to be a second closer than they
+were, both in interpolating and for `--max-gap`.
+
 ## The report
 Standard output has a line of JSON for each sighting that isn't left out, in the log's order, and
 standard error has the counts. A placed one has `x` and `y` on the map, in metres, and a `chain`
@@ -173,9 +179,10 @@ and all of them, is only tested. So is the arithmetic that gives `x` and `y`.
   refused, and that a limit for a frame that doesn't move exits 2.
 - Retries, time limits and outages, including all of "When a server fails", under simulated faults.
   A run that's killed isn't checked.
-- Decoding the servers' JSON, including which sightings are unreadable and that no two names are
-  read alike, and reading the command line, including each `FRAME=TIME` and WHEN, and that
-  `--since` is earlier than `--until`.
+- Decoding the servers' JSON, including which sightings are unreadable, that no two names or epochs
+  are read alike and that a time in a leap second is refused.
+- Reading the command line, including each `FRAME=TIME` and WHEN, and that `--since` is earlier than
+  `--until`.
 - The floating-point arithmetic: a position between two samples, shifts, turns, rounding and
   converting degrees. The proofs call the same functions as the program does.
 - The word that's printed for each fault, the explanations, a line's `label`, `at`, `frame` and

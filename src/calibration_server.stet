@@ -7,15 +7,15 @@ import ./clocks { Offset }
 import ./dated { Timeline }
 import ./fault { Stamps }
 import ./service
-import ./wire { Finite, Name }
+import ./wire { Finite, Name, Time }
 
 pub data CalibrationServer { api: web.Client }
 
 data MountRecord is Json {
   id: Name,
   parent: Name,
-  valid_from: Moment,
-  valid_until: Moment?,
+  valid_from: Time,
+  valid_until: Time?,
   x: Finite,
   y: Finite,
   degrees: Finite,
@@ -42,27 +42,22 @@ pub fn CalibrationServer.history(self, robot: Str, frame: Str) -> Timeline<Mount
       parent: record.parent.value,
       pose: wire.to_pose(record.x, record.y, record.degrees),
     },
-    valid_from: record.valid_from,
-    valid_until: record.valid_until,
+    valid_from: record.valid_from.moment,
+    valid_until: record.valid_until?.moment,
   }))
 }
 
 spec fn MountRecord.gives(self, mount: Mount) -> Bool {
   mount.id == @id.value
     and mount.value.parent == @parent.value
-    and mount.valid_from == @valid_from
-    and mount.valid_until == @valid_until
+    and mount.valid_from == @valid_from.moment
+    and mount.valid_until == @valid_until?.moment
     and wire.is_pose(mount.value.pose, @x, @y, @degrees)
 }
 
 type AheadMicros = Int where -86_400_000_000 <= it <= 86_400_000_000
 
-data ClockRecord is Json {
-  id: Name,
-  valid_from: Moment,
-  valid_until: Moment?,
-  ahead_us: AheadMicros,
-}
+data ClockRecord is Json { id: Name, valid_from: Time, valid_until: Time?, ahead_us: AheadMicros }
 
 // As with a history of mounts, one bad measurement fails the call.
 pub fn CalibrationServer.clock(self, robot: Str, frame: Str, stamps: Stamps) -> Timeline<Duration> {
@@ -83,14 +78,14 @@ pub fn CalibrationServer.clock(self, robot: Str, frame: Str, stamps: Stamps) -> 
   Timeline(records.map(record => Offset {
     id: record.id.value,
     value: record.ahead_us * 1us,
-    valid_from: record.valid_from,
-    valid_until: record.valid_until,
+    valid_from: record.valid_from.moment,
+    valid_until: record.valid_until?.moment,
   }))
 }
 
 spec fn ClockRecord.gives(self, offset: Offset) -> Bool {
   offset.id == @id.value
     and offset.value.micros() == @ahead_us
-    and offset.valid_from == @valid_from
-    and offset.valid_until == @valid_until
+    and offset.valid_from == @valid_from.moment
+    and offset.valid_until == @valid_until?.moment
 }

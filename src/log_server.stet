@@ -5,7 +5,7 @@ import ./motion { Sample, Track }
 import ./pose { Point }
 import ./service
 import ./sightings { Entry, Key, Roll, Sighting }
-import ./wire { Finite, Name, Writable }
+import ./wire { Finite, Name, Time, Writable, WritableTime }
 
 // One run's log.
 pub data LogServer { api: web.Client, run: Text }
@@ -15,8 +15,8 @@ pub data Setup { robot: Text, moving: Map<Text, Text> }
 
 data RigRecord is Json { robot: Name, moving: RawJson }
 data IdRecord is Json { id: Name }
-data SightingRecord is Json { at: Writable, frame: Name, x: Finite, y: Finite, label: Text? }
-data SampleRecord is Json { at: Moment, x: Finite, y: Finite, degrees: Finite, epoch: Epoch }
+data SightingRecord is Json { at: WritableTime, frame: Name, x: Finite, y: Finite, label: Text? }
+data SampleRecord is Json { at: Time, x: Finite, y: Finite, degrees: Finite, epoch: Epoch }
 
 // A log may keep its epochs in 64 bits with a sign or without. The JSON reader has no number that
 // holds both, so this reads the digits.
@@ -115,8 +115,8 @@ fn read_sighting(record: RawJson) -> (Key, Entry) {
   named = record.decode<IdRecord>() catch e { return (:record(record.text()), :unreadable("{e}")) }
   id = named.id.value
   seen = record.decode<SightingRecord>() catch e { return (:id(id), :unreadable("{e}")) }
-  point = Point { x: seen.x, y: seen.y }
-  (:id(id), :seen(Sighting { at: seen.at, frame: seen.frame.value, point, label: seen.label }))
+  (at, point) = (seen.at.moment, Point { x: seen.x, y: seen.y })
+  (:id(id), :seen(Sighting { at, frame: seen.frame.value, point, label: seen.label }))
 }
 
 // One bad sample fails the call. Skipping it would have its neighbours taken for the nearest.
@@ -138,7 +138,7 @@ pub fn LogServer.motion(self, frame: Str, start: Moment, end: Moment) -> Track {
   records =
     service.get_list<SampleRecord>(@api, "/motion?run={@run}&frame={frame}&from={from}&to={to}")
   Track(records.map(record => Sample {
-    at: record.at,
+    at: record.at.moment,
     pose: wire.to_pose(record.x, record.y, record.degrees),
     epoch: record.epoch.number,
   }))
@@ -147,5 +147,7 @@ pub fn LogServer.motion(self, frame: Str, start: Moment, end: Moment) -> Track {
 fn nearest_writable(at: Moment) -> Writable { min(max(at, wire.earliest), wire.latest) }
 
 spec fn SampleRecord.gives(self, sample: Sample) -> Bool {
-  sample.at == @at and sample.epoch == @epoch.number and wire.is_pose(sample.pose, @x, @y, @degrees)
+  sample.at == @at.moment
+    and sample.epoch == @epoch.number
+    and wire.is_pose(sample.pose, @x, @y, @degrees)
 }

@@ -22,6 +22,22 @@ test "a bad sighting is kept beside the good ones" {
   }
 }
 
+test "a time that can't be read is told why, however it's written" {
+  (at, why) = each<(Text, Text)>(
+    (`"2016-12-31T23:59:60Z"`, "can't be in a leap second"),
+    (`"2016-12-31t23:59:\u0036\u0030.5z"`, "can't be in a leap second"),
+    (`"+002017-01-01 00:59:60+01"`, "can't be in a leap second"),
+    (`"9999-12-31T23:59:60Z"`, "can't be in a leap second"),
+    (`"9999-12-31T23:59:59-00:01"`, "has to be in the years 0000 to 9999"),
+    (`"2016-12-30T23:59:60Z"`, "must be a date and time, such as 2026-01-02T03:04:05Z"),
+    ("null", "is null"),
+  )
+  var http = listing([`{"id":"a","frame":"camera","x":1,"y":2,"at":` + "{at}}"])
+  with Http = edit http {
+    expect server().sightings().entries[:id("a")] == :unreadable(`"at": ` + why)
+  }
+}
+
 test "motion is asked for to the microsecond" {
   var http = listing([`{"at":"1970-01-01T00:00:01Z","x":1,"y":2,"degrees":-90,"epoch":3}`])
   with Http = edit http {

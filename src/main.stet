@@ -16,6 +16,7 @@ import ./placing { Verdict }
 import ./report
 import ./service
 import ./timing
+import ./wire { Time }
 
 type RunName = Text where not it.is_empty(), "can't be empty"
 
@@ -30,9 +31,9 @@ data Options {
   clocks: Bool,
   // leave out the sightings that were seen before this RFC 3339 time, such as 2027-01-05T10:00:00Z.
   // With --clocks, that goes by their true instants. The last one given wins
-  since: List<Moment>,
+  since: List<Time>,
   // likewise, leave out those that were seen at or after this time
-  until: List<Moment>,
+  until: List<Time>,
 } where is_in_order(since.last(), until.last()), "--since has to be earlier than --until"
 
 Options is cli.Cli {
@@ -42,8 +43,8 @@ Options is cli.Cli {
   until as "--until WHEN"
 }
 
-fn is_in_order(since: Moment?, until: Moment?) -> Bool {
-  not (since is some(start) and until is some(end) and end <= start)
+fn is_in_order(since: Time?, until: Time?) -> Bool {
+  not (since is some(start) and until is some(end) and end.moment <= start.moment)
 }
 
 // `left_out` is none if no period was asked for.
@@ -218,8 +219,8 @@ fn main() -> u8 {
     any cli.read<Options>(_, _, _, _, _) returned options {
       limits.choices == options.max_gap
         and asks_clocks == options.clocks
-        and period.since == options.since.last()
-        and period.until == options.until.last()
+        and period.since == options.since.last()?.moment
+        and period.until == options.until.last()?.moment
     }
   }
 
@@ -233,7 +234,7 @@ fn main() -> u8 {
     calibrations,
     Limits { choices: options.max_gap },
     options.clocks,
-    Period { since: options.since.last(), until: options.until.last() },
+    Period { since: options.since.last()?.moment, until: options.until.last()?.moment },
   ) catch e {
     return match e {
       DoesNotMove(stray) => io.report(

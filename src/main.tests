@@ -1016,15 +1016,15 @@ test "a sighting in a leap second is unreadable, and costs no other" {
 }
 
 // Each place where the program is given a time, and which one `with_time` puts there.
-table TimePlace | route: Str  | at_ms: Int {
-  sighting      | "sightings" | 3001
-  sample        | "motion"    | 2800
-  mount_start   | "mounts"    | 0
-  mount_end     | "mounts"    | 9001
-  clock_start   | "clocks"    | 0
-  clock_end     | "clocks"    | 9001
-  period_start  | ""          | 1
-  period_end    | ""          | 9002
+table TimePlace | route: Str  | at_ms: Int | option: Str {
+  sighting      | "sightings" | 3001       | ""
+  sample        | "motion"    | 2800       | ""
+  mount_start   | "mounts"    | 0          | ""
+  mount_end     | "mounts"    | 9001       | ""
+  clock_start   | "clocks"    | 0          | ""
+  clock_end     | "clocks"    | 9001       | ""
+  period_start  | ""          | 0          | "--since"
+  period_end    | ""          | 0          | "--until"
 }
 
 // The exit code and the report's gist, when that text is in the time's place.
@@ -1034,7 +1034,7 @@ fn TimePlace.with_time(self, text: Str) -> (Int, List<Text>) {
   records.sighting_clocks[0].1.valid_until = cart_time(9001)
   original = "{cart_time(@at_ms)}"
   Peers.load(Records { ..records, rewrite: Rewrite { route: @route, original, replacement: text } })
-  result = run_command("r1 --clocks {since(1)} {until(9002)}".replace(original, "'{text}'"))
+  result = run_command("r1 --clocks" + if @option == "" { "" } else { " {@option} {text}" })
   (result.exit_code, gist(result))
 }
 

@@ -1,4 +1,5 @@
-// Values that both servers send.
+// Values that both servers send. A Time may also come from the command line.
+import format { Reader }
 import json { Json, RawJson }
 import time
 import ./angle
@@ -25,12 +26,53 @@ pub Exact<T: Json + Owned> is StandIn {
 
 pub type Name = Exact<Text> where not it.value.is_empty(), "can't be empty"
 
+// The library reads a time in a leap second as one in the next second. So any time from outside is
+// read as a Time, which refuses those.
+pub data Time { moment: Moment }
+
+pub Time is Shown {
+  fn text(self) -> Text { "{@moment}" }
+}
+
+pub Time is FromText {
+  misfit = "has to be a time, such as 2027-06-04T08:00:00Z, and can't be in a leap second"
+
+  fn read(text: Str) -> Time? {
+    if is_leap_second(text) { none } else { Time { moment: try time.parse_moment(text) } }
+  }
+}
+
+// A Moment is read first, so that whatever isn't a time at all is told so.
+pub Time is Json {
+  fn put_to(self, edit out: json.Out, _: format.Levels) { out.put_text("{self}") }
+
+  fn get_from<I: Reader of json.In>(edit input: I, _: format.Levels) -> Time? {
+    input.own(reader => {
+      var again = copy reader
+      moment = try json.get<Moment>(edit reader)
+      is_leap = is_leap_second(try json.get<Text>(edit again))
+      reader.read_or_unfit(
+        if is_leap { none } else { Time { moment } },
+        "can't be in a leap second",
+      )
+    })
+  }
+}
+
+// In every form of time that can be read, the seconds follow the second colon.
+fn is_leap_second(text: Str) -> Bool {
+  text.split(':').get(2) is some(seconds) and seconds.starts_with("60")
+}
+
 // These are the first and last times that RFC 3339 can write in UTC. An offset or a long gap can
 // reach beyond them.
 pub const earliest = Moment.from_ms(time.min_millis)
 pub const latest = Moment.from_ms(time.max_millis) + 999us
 
-pub type Writable = Moment where earliest <= it <= latest, "has to be in the years 0000 to 9999"
+pub type Writable = Moment where earliest <= it <= latest
+
+pub type WritableTime = Time
+  where earliest <= it.moment <= latest, "has to be in the years 0000 to 9999"
 
 // The JSON reader takes "NaN" and "Infinity" for floats.
 pub type Finite = F64 where it.is_finite(), "has to be finite"
