@@ -28,6 +28,7 @@ pub data Records {
   motion_clocks: List<(Text, Timed)> = [],
   rewrite: Rewrite? = none,
   page_size: Int = 3,
+  delay_ms: Int = 0,  // how long a good answer takes
   troubles: List<Trouble> = [],
 }
 
@@ -46,6 +47,8 @@ pub type Scope =
   | clock(frame: Text, stamps: Text)
   // Every call to a server for some time, once it has answered this many.
   | spell(peer: Text, earlier_calls: Size, length: Duration)
+  // The one call to this route that comes after this many.
+  | one_call(route: Text, earlier_calls: Size)
 
 pub shared type Lab { records: Records = Records {}, pub calls: List<PeerRequest> = [] }
 
@@ -74,7 +77,7 @@ pub Lab is Peers {
       response.body = response.body.replace(rewrite.original, rewrite.replacement)
     }
 
-    response
+    FakeResponse { ..response, delay_ms: @records.delay_ms }
   }
 }
 
@@ -89,6 +92,8 @@ fn Lab.is_in(self, scope: Scope, request: PeerRequest) -> Bool {
     :spell(peer, earlier_calls, length) => request.peer == peer
       and @calls.filter(call => call.peer == peer).get(earlier_calls) is some(first)
       and request.at - first.at <= length
+    :one_call(route, earlier_calls) => request.route[1] == route
+      and @calls.count(call => call.route[1] == route) == earlier_calls + 1
   }
 }
 

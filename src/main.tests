@@ -1606,3 +1606,21 @@ test "a server that goes on failing is given a minute, and less than three" {
 test "a server that still gives first pages isn't given up on" {
   check_fates(List.filled(30, Fate.hung_after_a_page) + [Fate.answered], each(true, false))
 }
+
+// ## One busy answer
+
+test "a Retry-After that's nearly too long to obey doesn't cost its call" {
+  (route, seconds, delay_ms) = each<(Text, Text, Int)>(
+    ("sightings", "45", 6000),
+    ("sightings", "30", 6000),
+    ("sightings", "60", 6000),
+    ("motion", "45", 6000),
+    ("mounts", "48", 3000),
+  )
+  response = FakeResponse { status: 503, headers: [("retry-after", seconds)] }
+  troubles: List<Trouble> = [Trouble { scope: :one_call(route, 0), response }]
+  in_lab(Records { ..cart([from_cart("a", 3000)]), delay_ms, troubles }, () => {
+    result = run_command("r1")
+    expect gist(result) == ["a 4 0"] and result.exit_code == 0
+  })
+}
