@@ -1624,3 +1624,42 @@ test "a Retry-After that's nearly too long to obey doesn't cost its call" {
     expect gist(result) == ["a 4 0"] and result.exit_code == 0
   })
 }
+
+type Route = rig | sightings | clocks | mounts | motion
+
+// The simulation may add a little to each delay, so this stops just short of 10 s.
+type AnswerMs = Int where 0 <= it <= 9900
+
+test "whatever its Retry-After, one busy answer costs nothing if the server then answers in time" (
+  busy: Busy,
+  busy_ms: AnswerMs,
+  delay_ms: AnswerMs,
+  route: Route,
+  is_second_page: Bool,
+) {
+  seconds = each(0, 1, 25, 35, 40, 41, 45, 49, 50, 60, Int.max_value())
+  scope: Scope = :one_call(route.name, if route is :motion and is_second_page { 1 } else { 0 })
+  response = FakeResponse {
+    status: busy.status,
+    headers: [("retry-after", "{seconds}")],
+    delay_ms: busy_ms,
+  }
+
+  records = Records { ..early_cart([from_cart("a", 3040)]), page_size: 6, delay_ms }
+  in_lab(Records { ..records, troubles: [Trouble { scope, response }] }, () => {
+    result = run_command("r1 --clocks")
+    expect gist(result) == ["a 4 0"] and result.exit_code == 0
+  })
+}
+
+test "a Retry-After is obeyed if it's under 50s, and the next try has its full time" {
+  seconds = each(1..=70)
+  response = FakeResponse { status: 429, headers: [("retry-after", "{seconds}")] }
+  troubles: List<Trouble> = [Trouble { scope: :one_call("rig", 0), response }]
+  in_lab(Records { delay_ms: 9900, troubles }, () => {
+    expect run_command("r1").exit_code == 0 and routes_asked() == ["rig", "rig", "sightings"]
+
+    asked = if seconds < 50 { seconds * 1s } else { 5s }
+    expect asked <= Peers.calls[1].at - Peers.calls[0].at < asked + 500ms
+  })
+}
