@@ -82,7 +82,7 @@
   sample does that to its request.
 - A call is tried up to four times, for 10 s each, and up to eight run at once. Those retries are
   rationed once a server has failed many calls for 10 to 20 s. A Retry-After is obeyed between them,
-  unless that would take the call past 50 s.
+  unless the next try would begin 50 s or more into the call. No try has less than its 10 s.
 - If those tries find the server down or busy, the call is tried for 5 s more, unless it has taken
   25 s already. It pauses for 1 s each time, or for as much of a Retry-After as fits in 5 s.
 - Down or busy means status 429, 502, 503 or 504, or a call that can't connect, hangs or breaks off.

@@ -102,6 +102,7 @@ or 6 s with two clocks that were measured each second.
 ## When a server fails
 A failed request costs only the sightings that needed it, within these limits:
 - If an otherwise healthy server is busy or refuses connections for up to 5 s, no sighting is lost.
+- Whatever its Retry-After, one busy answer costs nothing if the server then answers in under 10 s.
 - The rest of a frame's motion, or of a round of calibrations or clocks, goes unasked only after its
   calls have found the server down or busy for 60 s, with no good answer in between. Those sightings
   say that they weren't asked for. (The sighted frames are one round, their parents the next, and so

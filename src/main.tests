@@ -1603,6 +1603,39 @@ test "a server that goes on failing is given a minute, and less than three" {
   check_fates([Fate.answered] + List.filled(120, Fate.refused(refusal)), each(true, false))
 }
 
+test "a server that asks for a long wait and then hangs is given less than three minutes" {
+  hang = FakeResponse { delay_ms: 11_000 }
+  busy = FakeResponse { status: 503, headers: [("retry-after", "49")] }
+  var records = one_request_each(40, false)
+
+  // Only the first call is answered. Then the first try of each is refused, for three batches.
+  records.troubles.push(Trouble {
+    scope: :one_call("motion", 0),
+    response: FakeResponse { status: 404 },
+  })
+
+  for i in 1..39 {
+    if 8 <= i < 15 or 23 <= i < 31 { continue }
+    records.troubles.push(Trouble { scope: :one_call("motion", i), response: busy })
+  }
+
+  records.troubles.push(Trouble { scope: :stretch(ms(0), ms(0) + 1h), response: hang })
+  in_lab(records, () => {
+    start = Clock.now()
+    expect is_unasked(run_command("r1").stdout.lines()[39])
+    expect 3 * 59s <= Clock.now() - start < 3m
+  })
+}
+
+test "retries are rationed once a server has failed many calls" {
+  in_lab(one_request_each(800, false), () => {
+    set_peer_behavior("log", Behavior { path: "/motion", response: :status(500) })
+    since = checkpoint()
+    expect run_command("r1").exit_code == 3
+    expect since.outgoing_calls("GET /motion").size < 3 * 800
+  })
+}
+
 test "a server that still gives first pages isn't given up on" {
   check_fates(List.filled(30, Fate.hung_after_a_page) + [Fate.answered], each(true, false))
 }

@@ -1,10 +1,12 @@
 // What the calls to both servers have in common.
+import backoff { Backoff }
 import json { Json }
 import tasks
 import web
 import ./wire { Exact }
 
 const calls_at_once = 8
+const usual_tries = 4
 const try_timeout = 10s
 
 // A server that's down or busy for this long costs no answer.
@@ -13,9 +15,10 @@ const longest_blip = 5s
 // One that has been for this long is given up on.
 const patience = 60s
 
-// No call takes longer. A server may fail during one batch and be given up on after another, so
-// twice this and `patience` have to stay under README.md's three minutes.
-const call_time_limit = 50s
+// Every try begins before a call has taken this long, and has its full time. A server may fail
+// during one batch and be given up on after another, so two such calls and `patience` have to fit
+// in README.md's three minutes.
+const last_try_start = 50s
 
 // A server that sends one of these may do better in a moment.
 const busy_statuses: List<u16> = [429, 502, 503, 504]
@@ -26,27 +29,31 @@ pub data Failure { why: Text, is_outage: Bool = false }
 
 pub type Answer<T> = got(T) | failed(Failure)
 
-// Every call only reads, so any of them can be tried again.
-pub fn client(url: Url) -> web.Client {
-  retry = web.Retry {
-    max_attempts: 4,
-    statuses: busy_statuses + [500],
-    time_limit: call_time_limit,
-  }
+pub fn client(url: Url) -> web.Client { web.Client { site: web.site(url), timeout: try_timeout } }
 
-  web.Client { site: web.site(url), timeout: try_timeout, retry }
-}
-
-// The client's own tries can be over in a moment. If they find an outage, this goes on until a try
-// that began too late to have met the same blip.
+// Every call only reads, so any of them can be tried again. The client's own retries won't do,
+// since their time limit cuts the last try short.
 fn send(api: web.Client, path: Url) -> web.SendResult {
   claim last web.Client.send returned sent and identical(result, sent)
 
   call = web.Request { decompress: true, allow_close_delimited: true }
   start = Clock.monotonic()
-  var sent = api.send(path, call), tried_at = start
+  _ = count_try(api, is_retry: false)
+  var sent = api.send(path, call), retries = Backoff()
+  for _ in 1..usual_tries {
+    if not may_do_better(call, sent) { return sent }
+
+    pause = max(retries.next_delay(), web.retry_wait(sent))
+    if Clock.monotonic() - start + pause >= last_try_start or not may_retry(api, sent) { break }
+    if tasks.sleep(pause) is not :woke { return sent }
+
+    sent = api.send(path, call)
+  }
+
+  // Those tries can be over in a moment. If they found an outage, this goes on until a try that
+  // began too late to have met the same blip.
+  var tried_at = start
   blip_end = Clock.monotonic() + longest_blip
-  once = web.Client { ..api, retry: none }
 
   // Slow tries, such as those that hang, have outlasted a blip by themselves.
   while may_pass(call, sent)
@@ -56,7 +63,7 @@ fn send(api: web.Client, path: Url) -> web.SendResult {
     if tasks.sleep(pause) is not :woke { break }
 
     tried_at = Clock.monotonic()
-    sent = once.send(path, call)
+    sent = api.send(path, call)
   }
 
   sent
@@ -74,6 +81,25 @@ fn shows_outage(sent: web.SendResult) -> Bool {
 fn may_pass(call: web.Request, sent: web.SendResult) -> Bool {
   if sent is :not_sent(cause) { return not cause.is_lasting() }
   shows_outage(sent) and web.verdict(call, sent) is :retry(_) | :busy(_)
+}
+
+// Besides an outage, that's a 500, or any other status that asks for a wait, such as a 507.
+fn may_do_better(call: web.Request, sent: web.SendResult) -> Bool {
+  may_pass(call, sent) or match web.verdict(call, sent) {
+    :busy(_) => true
+    :retry(_) => sent.status() == 500
+    else => false
+  }
+}
+
+// Retries can keep an overloaded server down, so they're rationed as `web.Retry`'s are. That
+// doesn't go for a server that wasn't reached, or that said when to come back.
+fn may_retry(api: web.Client, sent: web.SendResult) -> Bool {
+  sent is :not_sent(_) or web.retry_wait(sent) > 0s or count_try(api, is_retry: true)
+}
+
+fn count_try(api: web.Client, is_retry: Bool) -> Bool {
+  api.site.address_of("/") is some(site) and web.Http.count_try(site, is_retry)
 }
 
 pub fn get<T: Json + Owned>(api: web.Client, path: Url) -> T {
