@@ -3,8 +3,8 @@ import json { Json }
 import tasks
 import time
 import server/scenarios {
-  Behavior, CommandResult, FakeResponse, PeerRequest, Peers, checkpoint, peer_address, run_command,
-  set_peer, set_peer_behavior, wait,
+  Behavior, CommandResult, FakeResponse, PeerRequest, Peers, checkpoint, main_host, peer_address,
+  run_command, set_peer, set_peer_behavior, wait,
 }
 import ./fake_lab { Lab, Measured, Records, Rewrite, Sampled, Scope, Seen, Timed, Trouble }
 import ./model { Asked, Expected, Used }
@@ -1694,5 +1694,33 @@ test "a Retry-After is obeyed if it's under 50s, and the next try has its full t
 
     asked = if seconds < 50 { seconds * 1s } else { 5s }
     expect asked <= Peers.calls[1].at - Peers.calls[0].at < asked + 500ms
+  })
+}
+
+// ## Pausing the program
+
+// Each pause comes after the program has run for a time, and lasts for another.
+fn run_paused(command_line: Str, pauses: [(Duration, Duration)]) -> CommandResult {
+  (result, _) = tasks.all(
+    () => run_command(command_line),
+    () => for (running, paused) in pauses {
+      wait(running)
+      main_host().pause(paused)
+      wait(paused)
+    },
+  )
+
+  result
+}
+
+test "a pause of 70s, during the sightings or the motion, costs none of the hour" {
+  set_time_limit(120s)
+
+  // The rig takes a second, the sightings four more, and then each batch of motion takes one.
+  running = each(2500ms, 6500ms)
+  in_lab(Records { ..the_hour(), delay_ms: 1000 }, () => {
+    healthy = run_command("r1")
+    result = run_paused("r1", [(running, 70s)])
+    expect result.stderr == "sightmap: 3600 placed, 0 rejected\n" and result == healthy
   })
 }
