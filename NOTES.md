@@ -23,6 +23,8 @@
    without `--since` and `--until`.
 10. Without `--since` and `--until`, nothing is left out, and the counts don't speak of it.
 11. A time or an epoch is never taken for a different one, beyond cutting to the microsecond.
+12. If the servers are healthy, no sighting is rejected for a server's failure, even if the program
+    is paused. A server that stays down is given up on within three minutes of running.
 
 ## Other rules
 - The servers' APIs are those of API.md, in metres and degrees, with no sign-in.
@@ -88,4 +90,5 @@
 - Down or busy means status 429, 502, 503 or 504, or a call that can't connect, hangs or breaks off.
   Any other answer, even a 404, a 500 or one page of a list, starts the server's minute again. So
   does each new frame or round. The sightings clocks are one round, and the motion clocks another.
+- A pause of the program, however long, counts as at most half a second toward any time limit.
 - Angles are rounded to a millionth of a degree, and map positions to a micrometre.

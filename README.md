@@ -109,6 +109,9 @@ A failed request costs only the sightings that needed it, within these limits:
   on. The sightings clocks are a round, and so are the motion clocks.)
 - If the server stays down or hangs, that frame or round is over within three minutes.
 
+These times don't count a pause of the program, as by Ctrl-Z. After one of any length, healthy
+servers give the same report.
+
 With the default `--max-gap`, one request for motion serves the sightings of up to 30 s, so a bad
 stretch of the log costs only those within 31 s of it.
 
@@ -178,8 +181,8 @@ and all of them, is only tested. So is the arithmetic that gives `x` and `y`.
   motion clock or motion are asked for on account of one that's left out.
 - That the robot and the moving frames are those of the log's rig, that a rig with an empty name is
   refused, and that a limit for a frame that doesn't move exits 2.
-- Retries, time limits and outages, including all of "When a server fails", under simulated faults.
-  A run that's killed isn't checked.
+- Retries, time limits, pauses and outages, including all of "When a server fails", under simulated
+  faults. A run that's killed isn't checked.
 - Decoding the servers' JSON, including which sightings are unreadable, that no two names or epochs
   are read alike and that a time in a leap second is refused.
 - Reading the command line, including each `FRAME=TIME` and WHEN, and that `--since` is earlier than

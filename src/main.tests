@@ -1704,13 +1704,17 @@ fn run_paused(command_line: Str, pauses: [(Duration, Duration)]) -> CommandResul
   (result, _) = tasks.all(
     () => run_command(command_line),
     () => for (running, paused) in pauses {
-      wait(running)
+      wait(running + 1ms)  // The program has to have started.
       main_host().pause(paused)
       wait(paused)
     },
   )
 
-  result
+  // The fakes close a connection that's idle for long, as real servers do, and the client logs
+  // that.
+  closed = "client: the server may have handled the request, "
+    + "but the connection was closed or reset without a response\n"
+  CommandResult { ..result, stderr: result.stderr.replace(closed, "") }
 }
 
 test "a pause of 70s, during the sightings or the motion, costs none of the hour" {
@@ -1731,7 +1735,7 @@ table PauseLength | length: Duration {
   over_a_try      | 11s
   under_a_call    | 45s
   over_a_minute   | 70s
-  overnight       | 12h
+  hours           | 2h  // A scene ends a command after a day.
 }
 
 type Pauses = List<(AnswerMs, PauseLength)> where it.size <= 8

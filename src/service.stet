@@ -1,8 +1,9 @@
-// What the calls to both servers have in common.
+// What the calls to both servers have in common. Every time limit here goes by a Stopwatch.
 import backoff { Backoff }
 import json { Json }
 import tasks
 import web
+import ./stopwatch { Stopwatch }
 import ./wire { Exact }
 
 const calls_at_once = 8
@@ -29,44 +30,61 @@ pub data Failure { why: Text, is_outage: Bool = false }
 
 pub type Answer<T> = got(T) | failed(Failure)
 
-pub fn client(url: Url) -> web.Client { web.Client { site: web.site(url), timeout: try_timeout } }
+pub fn client(url: Url) -> web.Client { web.Client { site: web.site(url), timeout: forever } }
 
 // Every call only reads, so any of them can be tried again. The client's own retries won't do,
-// since their time limit cuts the last try short.
+// since their time limit cuts the last try short, and counts a pause.
 fn send(api: web.Client, path: Url) -> web.SendResult {
-  claim last web.Client.send returned sent and identical(result, sent)
+  claim last web.Client.send returned sent
+    and if sent is :canceled(_) {
+      result is :timed_out | :truncated(_, :timed_out)
+    } else {
+      identical(result, sent)
+    }
 
   call = web.Request { decompress: true, allow_close_delimited: true }
-  start = Clock.monotonic()
   _ = count_try(api, is_retry: false)
-  var sent = api.send(path, call), retries = Backoff()
+  var watch = Stopwatch(), retries = Backoff()
+  var sent = try_once(api, path, call, edit watch)
   for _ in 1..usual_tries {
     if not may_do_better(call, sent) { return sent }
 
-    pause = max(retries.next_delay(), web.retry_wait(sent))
-    if Clock.monotonic() - start + pause >= last_try_start or not may_retry(api, sent) { break }
-    if tasks.sleep(pause) is not :woke { return sent }
+    wait = max(retries.next_delay(), web.retry_wait(sent))
+    if watch.elapsed + wait >= last_try_start or not may_retry(api, sent) { break }
+    if not watch.sleep(wait) { return sent }
 
-    sent = api.send(path, call)
+    sent = try_once(api, path, call, edit watch)
   }
 
   // Those tries can be over in a moment. If they found an outage, this goes on until a try that
   // began too late to have met the same blip.
-  var tried_at = start
-  blip_end = Clock.monotonic() + longest_blip
+  var tried_at = 0s
+  blip_end = watch.elapsed + longest_blip
 
   // Slow tries, such as those that hang, have outlasted a blip by themselves.
   while may_pass(call, sent)
       and tried_at <= blip_end
-      and Clock.monotonic() - start <= try_timeout + longest_blip + try_timeout {
-    pause = min(max(web.retry_wait(sent), 1s), longest_blip)
-    if tasks.sleep(pause) is not :woke { break }
+      and watch.elapsed <= try_timeout + longest_blip + try_timeout {
+    if not watch.sleep(min(max(web.retry_wait(sent), 1s), longest_blip)) { break }
 
-    tried_at = Clock.monotonic()
-    sent = api.send(path, call)
+    tried_at = watch.elapsed
+    sent = try_once(api, path, call, edit watch)
   }
 
   sent
+}
+
+fn try_once(
+  api: web.Client,
+  path: Url,
+  call: web.Request,
+  edit watch: Stopwatch,
+) -> web.SendResult {
+  sent = watch.time(try_timeout, () => api.send(path, call))
+
+  // Only the stopwatch cancels a call.
+  :canceled(status) = sent else return sent
+  if status is some(code) { :truncated(code, :timed_out) } else { :timed_out }
 }
 
 fn shows_outage(sent: web.SendResult) -> Bool {
@@ -155,13 +173,13 @@ pub fn ask_each<Q, T: Owned>(
 ) -> List<Answer<T>> {
   claim result.size == questions.size
 
-  var answers = List<Answer<T>>(), last_up = Clock.monotonic()
+  var answers = List<Answer<T>>(), since_up = Stopwatch()
   while answers.size < questions.size {
     batch = questions[answers.size..].first_items(calls_at_once)
-    answers.append(tasks.map(batch, question => answer(() => ask(question))))
+    answers.append(since_up.time(() => tasks.map(batch, question => answer(() => ask(question)))))
     match outage(answers.last_items(batch.size)) {
-      none => last_up = Clock.monotonic()
-      some(failure) => if Clock.monotonic() - last_up >= patience {
+      none => since_up = Stopwatch()
+      some(failure) => if since_up.elapsed >= patience {
         why = "it wasn't asked for, since the server had failed for a minute: {failure.why}"
         unasked = questions[answers.size..]
         answers.append(unasked.map(_ => Answer<T>.failed(Failure { ..failure, why })))
