@@ -1,9 +1,7 @@
 # Notes
 
 ## Open questions
-- Should `--since` and `--until` leave out a sighting whose record is unreadable, or whose id has
-  different records, if every `at` that it has is outside the period? For now it keeps its line, and
-  so makes the exit code 1, since no part of such a record is trusted.
+None.
 
 ## Rules that always hold
 1. Every sighting appears exactly once, either placed or rejected, unless it's known to have been
@@ -86,7 +84,7 @@
   rationed once a server has failed many calls for 10 to 20 s. A Retry-After is obeyed between them,
   unless the next try would begin 50 s or more into the call. No try has less than its 10 s.
 - If those tries find the server down or busy, the call is tried for 5 s more, unless it has taken
-  25 s already. It pauses for 1 s each time, or for as much of a Retry-After as fits in 5 s.
+  25 s already. It waits for 1 s each time, or for as much of a Retry-After as fits in 5 s.
 - Down or busy means status 429, 502, 503 or 504, or a call that can't connect, hangs or breaks off.
   Any other answer, even a 404, a 500 or one page of a list, starts the server's minute again. So
   does each new frame or round. The sightings clocks are one round, and the motion clocks another.

@@ -51,9 +51,9 @@ stamp may be taken for one from the other side of the step, with no warning.
 
 ## Leap seconds
 A time whose seconds are 60 is refused, as any unreadable time is. A sighting with one is an
-`unreadable_sighting`, a sample or a measurement with one fails its whole list, and such a WHEN exits
-2. A leap second between two samples isn't counted, so they're taken to be a second closer than they
-were, both in interpolating and for `--max-gap`.
+`unreadable_sighting`, a sample or a measurement with one fails its whole list, and such a WHEN
+exits 2. A leap second between two samples isn't counted, so they're taken to be a second closer than
+they were, both in interpolating and for `--max-gap`.
 
 ## The report
 Standard output has a line of JSON for each sighting that isn't left out, in the log's order, and
@@ -97,7 +97,8 @@ A signal or a closed pipe ends it with the shell's usual code, such as 141, and 
 short.
 
 A run is held in memory: a million sightings over eight hours at 100 Hz took 1.5 GB and 5 s of CPU,
-or 6 s with two clocks that were measured each second.
+or 6 s with two clocks that were measured each second. The motion between sightings that share a
+request is fetched too, so a sighting every 10 s needs most of the motion that one each second does.
 
 ## When a server fails
 A failed request costs only the sightings that needed it, within these limits:
@@ -196,7 +197,8 @@ and all of them, is only tested. So is the arithmetic that gives `x` and `y`.
 Random runs are compared with a plain model (src/model.tests) on positions, chains, true instants,
 broken links, reasons, periods, counts and exit codes. test/one_hour.py runs the built program on a
 made-up robot whose true answer is known, and test/skewed_hour.py does so with three wrong clocks.
-test/five_minutes.py picks five minutes out of 300,000 sightings.
+test/five_minutes.py picks five minutes out of 300,000 sightings. slow/paused_hour.py, which is run
+by hand, suspends the built program twice for 70 s.
 
 ## What's checked as it runs
 Coordinates and angles have to be finite, and ids, sighted frames and calibrations' parents can't be
