@@ -88,5 +88,7 @@ None.
 - Down or busy means status 429, 502, 503 or 504, or a call that can't connect, hangs or breaks off.
   Any other answer, even a 404, a 500 or one page of a list, starts the server's minute again. So
   does each new frame or round. The sightings clocks are one round, and the motion clocks another.
-- A pause of the program, however long, counts as at most half a second toward any time limit.
+- A pause of the program, however long, counts as at most half a second toward a try, a call or the
+  server's minute. It counts in full toward the ration of retries, and toward the 10 s of a TLS
+  handshake, which is then tried again.
 - Angles are rounded to a millionth of a degree, and map positions to a micrometre.

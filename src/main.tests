@@ -1763,7 +1763,12 @@ test "a pause doesn't make a bad stretch or a blip into an outage" (pauses: Paus
     unpaused = run_command("r1")
     expect gist(unpaused)[29] == "s29 31 0"
     Peers.load(records)
-    expect run_paused("r1", durations(pauses)) == unpaused
+    result = run_paused("r1", durations(pauses))
+
+    // The ration of retries goes by the clock, so a pause may change when the client logs it.
+    rationed = "client: not retried, "
+      + "because a site keeps failing and its retry budget is used up (see Retry.budget)\n"
+    expect CommandResult { ..result, stderr: result.stderr.replace(rationed, "") } == unpaused
   })
 }
 
