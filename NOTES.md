@@ -1,65 +1,53 @@
 # Notes
 
-## Open questions
-None.
-
 ## Rules that always hold
 1. Every sighting appears exactly once, either placed or rejected, unless it's known to have been
-   seen before `--since`, or at or after `--until`. Then it has no line, and is counted as left out.
+   seen before a `--since`, or at or after an `--until`. Then it has no line, and is counted as left
+   out. When every request succeeds, those options change no other line.
 2. Motion is never interpolated across more than its own link's limit, a position reset or a change
-   of clock measurement, and never extrapolated.
-3. Angles interpolate the short way around.
-4. A sighting is placed only with the calibrations that were valid when it was seen.
-5. A placed sighting went through an unbroken chain from its own frame to the map, and a rejected
-   one names the link that broke.
-6. A server's failure never moves a sighting, and is never passed off as missing data.
-7. A failed request costs only the sightings that needed it, unless the server has failed for a full
-   minute.
-8. With `--clocks`, every link of a placed sighting is read at one true instant. Each clock is
+   of clock measurement, and never extrapolated. Angles interpolate the short way around.
+3. A placed sighting went through an unbroken chain from its own frame to the map, by the
+   calibrations that were valid when it was seen. A rejected one names the link that broke.
+4. With `--clocks`, every link of a placed sighting is read at one true instant. Each clock is
    corrected exactly once, and is taken to be right only if its list is empty.
-9. When every request succeeds, a sighting that was seen in the period has the same line as it has
-   without `--since` and `--until`.
-10. Without `--since` and `--until`, nothing is left out, and the counts don't speak of it.
-11. A time or an epoch is never taken for a different one, beyond cutting to the microsecond.
-12. If the servers are healthy, no sighting is rejected for a server's failure, even if the program
-    is paused. A server that stays down is given up on within three minutes of running.
+5. A time or an epoch is never taken for a different one, beyond cutting to the microsecond.
+6. A server's failure never moves a sighting, and is never passed off as missing data.
+7. A sighting is rejected for a server's failure only if a request that it needed failed, or the
+   server has failed for a full minute. A pause of the program is no such failure. A server that
+   stays down is given up on within three minutes of running.
 
 ## Other rules
-- The servers' APIs are those of API.md, in metres and degrees, with no sign-in.
-- A link's limit on gaps is its frame's last `--max-gap FRAME=TIME`, or else the last bare TIME, or
-  else 500 ms. Every TIME has to be good, even one that a later one replaces.
-- A FRAME that doesn't move in the run's rig exits 2 before the sightings are asked for. The first
-  such FRAME is named. One that moves is accepted even if no sighting needs it.
+**The command line**
+- Every TIME and WHEN has to be good, even one that a later one replaces.
 - A WHEN is read as a server's time is, so a few forms beyond RFC 3339 pass, such as the zone `+0100`.
-  Every WHEN has to be good, even one that a later one replaces. The last `--since` and the last
-  `--until` are compared after they're cut.
-- A sighting whose true instant isn't known is never left out, however far its stamp is from the
-  period. That's one that's unreadable or disputed, or whose own clock has no usable measurement or
-  couldn't be fetched. One whose true instant is outside the years 0000 to 9999 goes by that instant.
-- No mounts, motion clock or motion are asked for on account of a sighting that's left out. Its own
-  clock is, since that says when it was seen.
-- The count of those left out comes last, after any count of those that a server's failure cost.
-- A sighting's clock measurement is the one that's valid at its stamp. Its chain, its calibrations
-  and its links' clock measurements are those that are valid at its true instant.
-- A sample is used only if its stamp, less the link's `ahead_us`, falls while that same measurement
-  applies. A new measurement is a change even if it has the same `ahead_us`.
-- A measurement of 0 still corrects a time, so it's reported in `clock`, and a sighting has `seen`.
-  A sighting whose own clock has a fault, even `overflow`, has neither.
-- A sightings clock is asked for if a readable sighting is in its frame, other than `map`. A motion
-  clock is asked for if its link is on a whole chain. Nothing more is asked for a sighting whose own
-  clock has a fault, and no motion for an instant at which its link's clock has one.
-- Each sample has an `epoch`, which changes at every reset. It's a whole number from
-  -9223372036854775808 to 18446744073709551615 with no exponent, or else is unreadable. Only zeros
-  may follow its point.
-- Poses after a reset are trusted: it's the log's duty to give every pose in its parent frame.
-- An older calibration or clock measurement doesn't come back when a newer one expires, so the
-  sighting is rejected.
-- Exactly half a turn has no short way around, so the sighting is rejected.
-- Pages are followed for as long as their cursors are new.
-- A page that isn't JSON is never salvaged. A server should send null for a number that it lacks.
-- A sample at the sighting's very instant is used alone, even beside a gap or a reset.
+  The last `--since` and the last `--until` are compared after they're cut.
+- Of the FRAMEs that don't move in the run's rig, the first is named, before the sightings are asked
+  for. One that moves is accepted even if no sighting needs it.
+
+**Reading records**
+- The servers' APIs, and the rules for their pages, epochs and measurements, are those of API.md.
+  There's no sign-in.
+- A record that's repeated exactly counts once, whether it's a sighting, a sample or a measurement.
+- One unreadable calibration or clock measurement makes its whole list unavailable. One unreadable
+  sample does that to its request.
+- A sighting whose id is missing, empty or not text is rejected, with its whole `record` in place
+  of `id`.
+- An id, a cursor, or a robot's or a frame's name isn't text if it has half a surrogate pair, so the
+  record, page or rig that it's in is unreadable. In a label, the half becomes U+FFFD.
+- If a name or a cursor has the wrong type, the message names its field and says that it must be a
+  string. It speaks of a surrogate pair only if there's half of one.
+
+**Placing and reporting**
 - The log decides which frames move. A moving frame's calibrations aren't asked for, so a fixed
   offset needs a frame of its own.
+- A sample at the sighting's very instant is used alone, even beside a gap or a reset.
+- An older calibration or clock measurement doesn't come back when a newer one expires, so the
+  sighting is rejected.
+- A new measurement of a motion clock is a change even if it has the same `ahead_us`.
+- A measurement of 0 still corrects a time, so it's reported in `clock`, and a sighting has `seen`.
+  A sighting whose own clock has a fault, even `overflow`, has neither.
+- A period goes by a sighting's true instant even if that's outside the years 0000 to 9999. Without
+  `--since` or `--until`, the counts don't speak of any that were left out.
 - If several links are broken, one is named: the sighting's frame if its own clock has a fault, or
   else the first from that frame upward that breaks the chain itself (a calibration or a circle), or
   else the first whose motion clock or motion can't be used.
@@ -67,19 +55,16 @@ None.
   `motion_unavailable`, `gap` if one side has no sample within the link's limit,
   `conflicting_samples`, `reset`, `gap`, `half_turn`, `clock_change`. For a calibration or a clock,
   a conflict comes before an expiry.
-- A record that's repeated exactly counts once, whether it's a sighting, a sample or a measurement.
-- A sighting whose id is missing, empty or not text is rejected, with its whole `record` in place
-  of `id`.
-- An id, a cursor, or a robot's or a frame's name isn't text if it has half a surrogate pair, so the
-  record, page or rig that it's in is unreadable. In a label, the half becomes U+FFFD.
-- If a name or a cursor has the wrong type, the message names its field and says that it must be a
-  string. It speaks of a surrogate pair only if there's half of one.
-- A sighting is unreadable if its time, in UTC, is outside the years 0000 to 9999. Motion is only
-  asked for within those years.
+- Angles are rounded to a millionth of a degree, and map positions to a micrometre.
+
+**What's asked for**
+- A sightings clock is asked for if a readable sighting is in its frame, other than `map`. A motion
+  clock is asked for if its link is on a whole chain. Nothing more is asked for a sighting whose own
+  clock has a fault, and no motion for an instant at which its link's clock has one.
 - A request for motion serves the earliest sighting that's left, and all those up to 60 times its
-  link's limit later. It asks for all the motion between them, needed or not.
-- One unreadable calibration or clock measurement makes its whole list unavailable. One unreadable
-  sample does that to its request.
+  link's limit later. Motion is only asked for within the years 0000 to 9999, in UTC.
+
+**Retries**
 - A call is tried up to four times, for 10 s each, and up to eight run at once. Those retries are
   rationed once a server has failed many calls for 10 to 20 s. A Retry-After is obeyed between them,
   unless the next try would begin 50 s or more into the call. No try has less than its 10 s.
@@ -87,8 +72,7 @@ None.
   25 s already. It waits for 1 s each time, or for as much of a Retry-After as fits in 5 s.
 - Down or busy means status 429, 502, 503 or 504, or a call that can't connect, hangs or breaks off.
   Any other answer, even a 404, a 500 or one page of a list, starts the server's minute again. So
-  does each new frame or round. The sightings clocks are one round, and the motion clocks another.
+  does each new frame or round.
 - A pause of the program, however long, counts as at most half a second toward a try, a call or the
   server's minute. It counts in full toward the ration of retries, and toward the 10 s of a TLS
   handshake, which is then tried again.
-- Angles are rounded to a millionth of a degree, and map positions to a micrometre.
