@@ -180,6 +180,17 @@ test "a part that was moved to another fixed frame is placed through that frame"
   })
 }
 
+test "a moving frame's calibrations are ignored, and aren't asked for" {
+  var records = cart([from_cart("a", 3000)])
+  records.moving["cam"] = "base"
+  for i in 0..=100 { records.samples.push(("cam", still(cart_time(i * 100)).1)) }
+  in_lab(records, () => {
+    result = run_command("r1")
+    expect gist(result) == ["a 3 0"] and result.exit_code == 0
+    expect not routes_asked().has("mounts")
+  })
+}
+
 test "a position that's too large is rejected at the link that made it so" {
   records = Records {
     sightings: [ahead("a", 0, "lidar")],
@@ -379,6 +390,10 @@ test "a wrong command line or setting exits with 2" {
   })
 }
 
+test "an empty name for the run is called that" {
+  in_lab(Records {}, () => { expect run_command("''").stderr.contains("empty") })
+}
+
 data NamedLink is Json { frame: Text, parent: Text? }
 data Corrected is Json { seen: Moment?, clock: Text? }
 
@@ -527,6 +542,8 @@ test "the limits are read before the servers' addresses" {
   (options, complaint) = each<(Text, Text)>(
     ("--max-gap odom=1s --max-gap 50ms --clocks", "LOG_URL"),
     ("--max-gap a=b=1s --max-gap a=b=2s", "LOG_URL"),
+    ("--max-gap odom=1.5ms", "LOG_URL"),
+    ("--max-gap 1.5us", "max-gap"),
     ("--max-gap odom=0s", "max-gap"),
     ("--max-gap odom=5", "max-gap"),
     ("--max-gap =1s", "max-gap"),
@@ -842,7 +859,9 @@ test "the period is checked before the servers' addresses" {
     ("--until 2027-01-05 {until(0)}", ["--until"]),
     ("--since 2027-01-05T10:00:00Z --until 2027-01-05T11:00:00+01:00", both),
     ("--since 2027-01-05T10:00:00.0000001Z --until 2027-01-05T10:00:00.0000009Z", both),
+    ("--since 2027-01-05T11:00:00.0000001+0100 --until 2027-01-05T10:00:00.0000009Z", both),
     ("{since(0)} {until(1000)} {since(2000)}", both),
+    ("{since(7_200_000)} {until(3_600_000)} {since(0)}", ["LOG_URL"]),
     ("--since 2016-12-31T23:59:60Z", ["--since"]),
     ("--until 2017-01-01T00:59:60.5+01:00", ["--until"]),
     ("--since 2016-12-31T23:59:60Z --since 2027-01-05T10:00:00Z", ["--since"]),
@@ -852,6 +871,7 @@ test "the period is checked before the servers' addresses" {
     result = run_command("LOG_URL= patrol {options}")
     expect result.exit_code == 2 and result.stdout == ""
     expect (both + ["LOG_URL"]).filter(name => result.stderr.contains(name)) == named
+    expect result.stderr.contains("earlier") == (named == both)
   })
 }
 
@@ -954,6 +974,20 @@ test "motion that can't be fetched outside the period costs nothing" {
     expect run_command("r1").exit_code == 3
     result = run_command("r1 {until(3500)}")
     expect gist(result) == ["a 4 0"] and result.exit_code == 0
+  })
+}
+
+test "a bad sample between two sightings costs both, unless the period leaves one out" {
+  rewrite = Rewrite { route: "motion", original: `"x":5,`, replacement: `"x":null,` }
+  in_lab(Records { ..cart([from_cart("a", 1000), from_cart("b", 9000)]), rewrite }, () => {
+    whole = run_command("r1")
+    expect gist(whole) == ["a motion_unavailable base", "b motion_unavailable base"]
+    expect whole.stdout.count(`"link":{"frame":"base","parent":"map"}`) == 2
+    expect whole.exit_code == 3
+
+    early = run_command("r1 {until(5000)}")
+    expect gist(early) == ["a 2 0"] and early.exit_code == 0
+    expect early.stderr == "sightmap: 1 placed, 0 rejected, 1 left out\n"
   })
 }
 
@@ -1655,6 +1689,25 @@ test "a Retry-After that's nearly too long to obey doesn't cost its call" {
   in_lab(Records { ..cart([from_cart("a", 3000)]), delay_ms, troubles }, () => {
     result = run_command("r1")
     expect gist(result) == ["a 4 0"] and result.exit_code == 0
+  })
+}
+
+test "a busy answer is tried again, unless it says not to" {
+  says_not_to = each(true, false)
+  headers: List<(Text, Text)> = if says_not_to { [("x-should-retry", "false")] } else { [] }
+  busy = Trouble {
+    scope: :one_call("sightings", 0),
+    response: FakeResponse { status: 503, headers },
+  }
+
+  in_lab(Records { ..cart([from_cart("a", 3000)]), troubles: [busy] }, () => {
+    result = run_command("r1")
+    if says_not_to {
+      expect result.stdout == "" and result.exit_code == 4
+      expect routes_asked() == ["rig", "sightings"]
+    } else {
+      expect gist(result) == ["a 4 0"] and result.exit_code == 0
+    }
   })
 }
 
