@@ -1,6 +1,5 @@
 import ./dated { Timeline }
-
-fn second(count: Int) -> Moment { Moment.from_seconds(count) }
+import ./moments { second }
 
 fn mount(parent: Str, start: Int) -> Mount {
   value = Mounting { parent, pose: Pose { x: 0.0, y: 0.0, heading: 0 } }

@@ -1,12 +1,11 @@
 import ./dated { Timeline }
-
-fn second(count: Int) -> Moment { Moment.from_seconds(count) }
+import ./moments { second }
 
 fn c1() -> Offset {
   Offset { id: "c1", value: 2s, valid_from: second(10), valid_until: second(20) }
 }
 
-fn of_cam(history: History<Duration>) -> Clocks { :measured(Map.of_pairs([("cam", history)])) }
+pub fn of_cam(history: History<Duration>) -> Clocks { :measured(Map.of_pairs([("cam", history)])) }
 
 test "a clock is right if it wasn't asked about, or its list is empty" {
   expect each(Clocks.trusted, of_cam(:known(Timeline([])))).offset("cam", second(0)) is none

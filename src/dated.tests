@@ -1,4 +1,4 @@
-fn second(count: Int) -> Moment { Moment.from_seconds(count) }
+import ./moments { second }
 
 fn measured(id: Str, start: Int, end: Int? = none) -> Measurement<Int> {
   Measurement {

@@ -1,9 +1,17 @@
+import ./moments { ms }
+
 fn server() -> LogServer {
   LogServer { api: service.client("https://log.example"), run: "a/b" }
 }
 
 fn listing(items: [Str]) -> web.FakeHttp {
   web.FakeHttp { replies: [web.reply(200, `{"items":[` + items.join(",") + "]}")] }
+}
+
+// A sample's JSON. The fields are given as they're written, and one with no epoch lacks that field.
+fn sample(epoch: Str?, degrees: Str = "0", at: Moment = ms(1000), x: Int = 1) -> Text {
+  ending = if epoch is some(written) { `,"epoch":` + written } else { "" }
+  `{"at":"` + "{at}" + `","x":` + "{x}" + `,"y":2,"degrees":` + "{degrees}{ending}}"
 }
 
 test "a bad sighting is kept beside the good ones" {
@@ -39,7 +47,7 @@ test "a time that can't be read is told why, however it's written" {
 }
 
 test "motion is asked for to the microsecond" {
-  var http = listing([`{"at":"1970-01-01T00:00:01Z","x":1,"y":2,"degrees":-90,"epoch":3}`])
+  var http = listing([sample("3", degrees: "-90")])
   with Http = edit http {
     track = server().motion("r1/base", Moment.epoch() + 1us, Moment.epoch() + 2s)
     expect track.samples is [Sample { epoch: 3, pose, .. }] and pose.heading == 270_000_000
@@ -51,13 +59,8 @@ test "motion is asked for to the microsecond" {
 }
 
 test "a sample without an epoch, or without a finite angle, fails the call" {
-  var http = listing([
-    each(
-      `{"at":"1970-01-01T00:00:01Z","x":1,"y":2,"degrees":0}`,
-      `{"at":"1970-01-01T00:00:01Z","x":1,"y":2,"degrees":1e999,"epoch":0}`,
-      `{"at":"1970-01-01T00:00:01Z","x":1,"y":2,"degrees":"NaN","epoch":0}`,
-    ),
-  ])
+  var http =
+    listing([each(sample(none), sample("0", degrees: "1e999"), sample("0", degrees: `"NaN"`))])
   with Http = edit http {
     expect server().motion("base", Moment.epoch(), Moment.epoch()) fails service.Failure { .. }
   }
@@ -86,7 +89,7 @@ test "a label that was cut inside an emoji doesn't cost its sighting" {
 
 test "an epoch that isn't a number fails the call, and is told what it must be" {
   epoch = each(`"5"`, "null", "true", "[5]", "1e3", "1".repeat(50))
-  var http = listing([`{"at":"1970-01-01T00:00:01Z","x":1,"y":2,"degrees":0,"epoch":` + "{epoch}}"])
+  var http = listing([sample(epoch)])
   with Http = edit http {
     expect server().motion("base", Moment.epoch(), Moment.epoch()) fails service.Failure {
       why: `the answer can't be read: "items[0].epoch": `
@@ -98,7 +101,7 @@ test "an epoch that isn't a number fails the call, and is told what it must be" 
 
 test "minus zero is the epoch 0" {
   epoch = each("-0", "-0.000")
-  var http = listing([`{"at":"1970-01-01T00:00:01Z","x":1,"y":2,"degrees":0,"epoch":` + "{epoch}}"])
+  var http = listing([sample(epoch)])
   with Http = edit http {
     expect server().motion("base", Moment.epoch(), Moment.epoch()).samples[0].epoch == 0
   }
@@ -106,7 +109,7 @@ test "minus zero is the epoch 0" {
 
 test "an epoch is kept exactly, however large or negative" {
   epoch = each(Int.min_value(), -1, 0, (1 << 53) + 1, Int.max_value())
-  var http = listing([`{"at":"1970-01-01T00:00:01Z","x":1,"y":2,"degrees":0,"epoch":` + "{epoch}}"])
+  var http = listing([sample("{epoch}")])
   with Http = edit http {
     expect server().motion("base", Moment.epoch(), Moment.epoch()).samples[0].epoch == epoch
   }
@@ -127,12 +130,12 @@ test "two epochs are the same only if they're the same number" (bits: u64, is_ne
   first = if is_negative { i128(bits) - two_to_64 } else { i128(bits) }
   second = first + each<i128>(0, 1, -1, 1 << 32, two_to_64 / 2, two_to_64, -two_to_64)
   spelling = each(Spelling.all)
+  (start, end) = (Moment.epoch(), Moment.epoch() + 2s)
   var http = listing([
-    `{"at":"1970-01-01T00:00:00Z","x":0,"y":0,"degrees":0,"epoch":` + "{first}}",
-    `{"at":"1970-01-01T00:00:02Z","x":2,"y":0,"degrees":0,"epoch":` + "{second}{spelling.ending}}",
+    sample("{first}", at: start, x: 0),
+    sample("{second}{spelling.ending}", at: end, x: 2),
   ])
 
-  (start, end) = (Moment.epoch(), Moment.epoch() + 2s)
   with Http = edit http {
     if not spelling.is_readable
         or min(first, second) < -9223372036854775808

@@ -8,11 +8,10 @@ import server/scenarios {
 }
 import ./fake_lab { Lab, Measured, Records, Rewrite, Sampled, Scope, Seen, Timed, Trouble }
 import ./model { Asked, Expected, Used }
+import ./moments { ms }
 
 with scenarios
 with Peers = Lab.new()
-
-fn ms(count: Int) -> Moment { Moment.from_ms(count) }
 
 fn in_lab(records: Records, story: fn()) {
   Peers.load(records)

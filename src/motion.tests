@@ -1,4 +1,4 @@
-fn ms(count: Int) -> Moment { Moment.from_ms(count) }
+import ./moments { ms }
 
 fn sample(at_ms: Int, x: F64, degrees: Int = 0, epoch: Int = 0) -> Sample {
   Sample { at: ms(at_ms), pose: Pose { x, y: 0.0, heading: degrees * 1_000_000 }, epoch }

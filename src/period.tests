@@ -1,16 +1,13 @@
-import ./clocks { Offset }
+import ./clocks { Offset, of_cam }
 import ./dated { History, Timeline }
+import ./moments { ms }
 import ./pose { Point }
 import ./sightings { Sighting }
 import ./wire
 
-fn ms(count: Int) -> Moment { Moment.from_ms(count) }
-
 fn stamped(at: Moment, frame: Str = "cam") -> Entry {
   :seen(Sighting { at, frame, point: Point { x: 0.0, y: 0.0 }, label: none })
 }
-
-fn cam_clock(history: History<Duration>) -> Clocks { :measured(Map.of_pairs([("cam", history)])) }
 
 fn ahead(value: Duration, valid_from: Moment) -> Offset {
   Offset { id: "c1", value, valid_from, valid_until: none }
@@ -41,7 +38,7 @@ test "the entries that are kept stay in order, with those whose time isn't known
 }
 
 test "a sighting goes by its true instant, and one on the map by its stamp" {
-  (period, clocks) = (Period { since: ms(2) }, cam_clock(:known(Timeline([ahead(1ms, ms(0))]))))
+  (period, clocks) = (Period { since: ms(2) }, of_cam(:known(Timeline([ahead(1ms, ms(0))]))))
   expect period.keeps(stamped(ms(3)), clocks) and not period.keeps(stamped(ms(2)), clocks)
   expect period.keeps(stamped(ms(2), "map"), clocks)
   expect not period.keeps(stamped(ms(1), "map"), clocks)
@@ -54,11 +51,11 @@ test "a sighting whose clock has no usable measurement is kept, whatever its sta
     :known(Timeline([Offset { ..ahead(0s, ms(0)), valid_until: ms(1) }])),
     :known(Timeline([ahead(0s, ms(0)), ahead(1us, ms(0))])),
   )
-  expect Period { since: wire.latest }.keeps(stamped(ms(1)), cam_clock(history))
+  expect Period { since: wire.latest }.keeps(stamped(ms(1)), of_cam(history))
 }
 
 test "a true instant before the year 0000 is before the period, unless that has no start" {
-  clocks = cam_clock(:known(Timeline([ahead(1us, wire.earliest)])))
+  clocks = of_cam(:known(Timeline([ahead(1us, wire.earliest)])))
   expect not Period { since: wire.earliest }.keeps(stamped(wire.earliest), clocks)
   expect Period { until: wire.earliest }.keeps(stamped(wire.earliest), clocks)
 }

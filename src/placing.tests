@@ -2,11 +2,10 @@ import ./chain { Mount, Mounting }
 import ./dated { Timeline }
 import ./fault { Fault }
 import ./gaps { Limits }
+import ./moments { ms }
 import ./motion { Sample, Track }
 import ./recording { Samples, Stretch }
 import ./windows { Window }
-
-fn ms(count: Int) -> Moment { Moment.from_ms(count) }
 
 fn posed(x: F64, y: F64, degrees: Int) -> Pose { Pose { x, y, heading: degrees * 1_000_000 } }
 

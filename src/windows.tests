@@ -1,4 +1,4 @@
-fn ms(count: Int) -> Moment { Moment.from_ms(count) }
+import ./moments { ms }
 
 test "instants share a window for 60 times the limit, however far apart they are" {
   expect around([ms(30_001), ms(0), ms(30_000), ms(0)], 500ms)
