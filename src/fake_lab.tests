@@ -35,8 +35,15 @@ pub data Records {
 // A change to the text of one route's answers, for what a typed record can't hold.
 pub data Rewrite { route: Text, original: Text, replacement: Text }
 
+pub fn Records.rewritten(self, route: Str, original: Str, replacement: Str) -> Records {
+  Records { ..self, rewrite: Rewrite { route, original, replacement } }
+}
+
 // The calls in its scope get this response in place of their answer.
 pub data Trouble { scope: Scope, response: FakeResponse, spares_first_page: Bool = false }
+
+// A try is given 10 s, so this response never arrives.
+pub const hang = FakeResponse { delay_ms: 11_000 }
 
 pub type Scope =
   // Every request for motion that touches these times.

@@ -6,7 +6,7 @@ import server/scenarios {
   Behavior, CommandResult, FakeResponse, PeerRequest, Peers, checkpoint, main_host, peer_address,
   run_command, set_peer, set_peer_behavior, wait,
 }
-import ./fake_lab { Lab, Measured, Records, Rewrite, Sampled, Scope, Seen, Timed, Trouble }
+import ./fake_lab { Lab, Measured, Records, Rewrite, Sampled, Scope, Seen, Timed, Trouble, hang }
 import ./model { Asked, Expected, Used }
 import ./moments { ms }
 
@@ -20,6 +20,12 @@ fn in_lab(records: Records, story: fn()) {
     "CALIBRATION_URL={peer_address("calibration")}",
   ]
   scenarios.run(main, autostart: false, settings: variables, story)
+}
+
+// Inside `in_lab`, this runs the command on other records, and forgets the calls so far.
+fn run_on(records: Records, command_line: Str = "r1") -> CommandResult {
+  Peers.load(records)
+  run_command(command_line)
 }
 
 // Each line of the report, as "id x y" or "id reason link".
@@ -239,9 +245,8 @@ test "a frame whose name has half a surrogate pair isn't taken for another" {
 
 // The exit code and each line's reason, when the route's answers have that JSON in place of a name.
 fn outcome_with(route: Str, name: Str, replacement: Str) -> (Int, List<Text?>) {
-  rewrite = Rewrite { route, original: json.quote(name), replacement }
-  Peers.load(Records { ..drive([ahead("a", 100), ahead("b", 100, "base")]), rewrite })
-  result = run_command("r1")
+  records = drive([ahead("a", 100), ahead("b", 100, "base")])
+  result = run_on(records.rewritten(route, json.quote(name), replacement))
   (result.exit_code, result.stdout.lines().map(line => json.parse(line).at("reason").opt_text()))
 }
 
@@ -290,23 +295,13 @@ test "a rig with an empty name for a moving frame is unreadable" {
   })
 }
 
-// The run, when the route's answers have that text replaced.
-fn run_rewritten(route: Str, original: Str, replacement: Str) -> CommandResult {
-  Peers.load(Records {
-    ..drive([ahead("a", 100)]),
-    rewrite: Rewrite { route, original, replacement },
-  })
-
-  run_command("r1")
-}
-
 test "a number for an id is told that it must be a string" {
   (route, id, reason) = each<(Text, Text, Text)>(
     ("sightings", `"a"`, "unreadable_sighting"),
     ("mounts", `"m1"`, "calibration_unavailable"),
   )
   in_lab(Records {}, () => {
-    line = json.parse(run_rewritten(route, id, "12").stdout)
+    line = json.parse(run_on(drive([ahead("a", 100)]).rewritten(route, id, "12")).stdout)
     expect line.at("reason").text() == reason
     expect line.at("explanation").text().ends_with(`id": must be a string`)
   })
@@ -314,14 +309,16 @@ test "a number for an id is told that it must be a string" {
 
 test "a number for a cursor is told that it must be a string" {
   in_lab(Records {}, () => {
-    result = run_rewritten("sightings", `"next":null`, `"next":2`)
+    result = run_on(drive([ahead("a", 100)]).rewritten("sightings", `"next":null`, `"next":2`))
     expect result.exit_code == 4 and result.stderr.ends_with("\"next\": must be a string\n")
   })
 }
 
 test "half a surrogate pair in a sighting's frame is called that" {
   in_lab(Records {}, () => {
-    line = json.parse(run_rewritten("sightings", `"camera"`, `"c\ud800"`).stdout)
+    line = json.parse(
+      run_on(drive([ahead("a", 100)]).rewritten("sightings", `"camera"`, `"c\ud800"`)).stdout
+    )
     expect line.at("reason").text() == "unreadable_sighting"
     expect line.at("explanation").text().contains("surrogate")
   })
@@ -341,7 +338,8 @@ table Place      | route: Str  | field: Str | name: Str {
 // What the user is told when that JSON is in the name's place.
 fn Place.complaint(self, replacement: Str) -> Text {
   key = "{json.quote(@field)}:"
-  result = run_rewritten(@route, key + json.quote(@name), key + replacement)
+  result =
+    run_on(drive([ahead("a", 100)]).rewritten(@route, key + json.quote(@name), key + replacement))
   if result.exit_code == 4 { return result.stderr }
   json.parse(result.stdout).at("explanation").text()
 }
@@ -623,7 +621,7 @@ test "a fault in a sighting's own clock names only its frame, and nothing more i
     expect gist(result) == ["a {reason} cam"] and result.exit_code == exit_code
     expect result.stdout.contains(`"link":{"frame":"cam"},`)
     expect result.stdout.contains("sightings clock") and times(result) == [uncorrected(2090)]
-    expect Peers.calls.map(call => call.route[1]) == ["rig", "sightings", "clocks"]
+    expect routes_asked() == ["rig", "sightings", "clocks"]
   })
 }
 
@@ -945,8 +943,7 @@ test "a period asks about links just what a log without the other sightings woul
   in_lab(records, () => {
     _ = run_command(asked.command_line())
     calls = calls_for_links()
-    Peers.load(Records { ..records, sightings })
-    _ = run_command(Asked { clocks }.command_line())
+    _ = run_on(Records { ..records, sightings }, Asked { clocks }.command_line())
     expect calls == calls_for_links()
   })
 }
@@ -977,8 +974,8 @@ test "motion that can't be fetched outside the period costs nothing" {
 }
 
 test "a bad sample between two sightings costs both, unless the period leaves one out" {
-  rewrite = Rewrite { route: "motion", original: `"x":5,`, replacement: `"x":null,` }
-  in_lab(Records { ..cart([from_cart("a", 1000), from_cart("b", 9000)]), rewrite }, () => {
+  records = cart([from_cart("a", 1000), from_cart("b", 9000)])
+  in_lab(records.rewritten("motion", `"x":5,`, `"x":null,`), () => {
     whole = run_command("r1")
     expect gist(whole) == ["a motion_unavailable base", "b motion_unavailable base"]
     expect whole.stdout.count(`"link":{"frame":"base","parent":"map"}`) == 2
@@ -1065,9 +1062,8 @@ fn TimePlace.with_time(self, text: Str) -> (Int, List<Text>) {
   var records = early_cart([from_cart("a", 3001)])
   records.mounts[0].1.valid_until = cart_time(9001)
   records.sighting_clocks[0].1.valid_until = cart_time(9001)
-  original = "{cart_time(@at_ms)}"
-  Peers.load(Records { ..records, rewrite: Rewrite { route: @route, original, replacement: text } })
-  result = run_command("r1 --clocks" + if @option == "" { "" } else { " {@option} {text}" })
+  option = if @option == "" { "" } else { " {@option} {text}" }
+  result = run_on(records.rewritten(@route, "{cart_time(@at_ms)}", text), "r1 --clocks{option}")
   (result.exit_code, gist(result))
 }
 
@@ -1337,40 +1333,18 @@ fn the_hour(frame: Str = "base") -> Records {
   }
 }
 
-fn run_with(records: Records, troubles: [Trouble]) -> CommandResult {
-  Peers.load(Records { ..records, troubles: copy troubles })
-  run_command("r1")
-}
-
 fn is_unasked(line: Str) -> Bool { line.contains("wasn't asked for") }
 
 fn lacks_motion(line: Str) -> Bool {
   json.parse(line).at("reason").opt_text() == "motion_unavailable"
 }
 
-test "ten bad minutes of the hour cost only their own sightings" {
-  set_time_limit(120s)
-  hour = the_hour()
-  in_lab(hour, () => {
-    healthy = run_command("r1").stdout.lines()
-    for status in [429, 502, 503, 504] {
-      bad = Trouble { scope: :stretch(ms(0) + 10m, ms(0) + 20m), response: FakeResponse { status } }
-      result = run_with(hour, [bad])
-      lines = result.stdout.lines()
-      expect result.exit_code == 3 and lines.size == 3600
-      for second, line in lines {
-        expect line == healthy[second]
-          or (9 * 60 <= second < 21 * 60 and lacks_motion(line) and not is_unasked(line))
-      }
-    }
-  })
-}
-
 // The trouble is a stretch of the log, which may only cost the sightings within 31 s of it.
 fn check_bad_stretch(records: Records, start: Moment, end: Moment, response: FakeResponse) {
   in_lab(records, () => {
     healthy = run_command("r1")
-    result = run_with(records, [Trouble { scope: :stretch(start, end), response }])
+    bad = Trouble { scope: :stretch(start, end), response }
+    result = run_on(Records { ..records, troubles: [bad] })
     (lines, healthy_lines) = (result.stdout.lines(), healthy.stdout.lines())
     expect healthy.exit_code == 0 and result.exit_code == 3
     expect lines.size == records.sightings.size
@@ -1382,25 +1356,30 @@ fn check_bad_stretch(records: Records, start: Moment, end: Moment, response: Fak
   })
 }
 
+test "ten bad minutes of the hour cost only their own sightings" {
+  set_time_limit(120s)
+  response = FakeResponse { status: each(429, 502, 503, 504) }
+  check_bad_stretch(the_hour(), ms(0) + 10m, ms(0) + 20m, response)
+}
+
+// These are the longest stretches that README.md says won't cost the rest of a frame, and two short
+// ones.
+table BadStretch  | length: Duration | response: FakeResponse {
+  briefly_refused | 10m              | FakeResponse { status: 504 }
+  briefly_hung    | 1m               | hang
+  long_refused    | 40m              | FakeResponse { status: 504 }
+  long_hung       | 6m               | hang
+}
+
 test "with jitter, or a sighting every 2s, a bad stretch doesn't cost the rest of the hour" {
   set_time_limit(120s)
   sightings = each(
     List.filled_by(3600, i => ahead("s{i}", i * 1000 + i % 2, "base")),
     List.filled_by(1800, i => ahead("s{i}", i * 2000, "base")),
   )
-  (length, response) =
-    each((10m, FakeResponse { status: 504 }), (1m, FakeResponse { delay_ms: 11_000 }))
+  bad = each(BadStretch.briefly_refused, BadStretch.briefly_hung)
   start = ms(600_000)
-  check_bad_stretch(Records { ..the_hour(), sightings }, start, start + length, response)
-}
-
-// These are the longest stretches that README.md says won't cost the rest of a frame, and two short
-// ones.
-table BadStretch  | length: Duration | status: Int | delay_ms: Int {
-  briefly_refused | 10m              | 504         | 0
-  briefly_hung    | 1m               | 200         | 11_000
-  long_refused    | 40m              | 504         | 0
-  long_hung       | 6m               | 200         | 11_000
+  check_bad_stretch(Records { ..the_hour(), sightings }, start, start + bad.length, bad.response)
 }
 
 type Step = Int where 0 <= it <= 35_000
@@ -1421,8 +1400,7 @@ test "however the sightings are spaced, a bad stretch costs only those within 31
     at += 750ms + steps[count % steps.size] * 1ms
   }
 
-  response = FakeResponse { status: bad.status, delay_ms: bad.delay_ms }
-  check_bad_stretch(records, start, start + bad.length, response)
+  check_bad_stretch(records, start, start + bad.length, bad.response)
 }
 
 test "a server that's busy for 5s costs none of the hour" {
@@ -1437,7 +1415,7 @@ test "a server that's busy for 5s costs none of the hour" {
       response: FakeResponse { status: 503 },
     }
 
-    result = run_with(hour, [busy])
+    result = run_on(Records { ..hour, troubles: [busy] })
     expect result.exit_code == 0 and result == healthy
   })
 }
@@ -1557,8 +1535,8 @@ test "however and whenever a server is busy for up to 5s, the report is the heal
   records = one_request_each(20, is_fixed)
   peer = if is_fixed { "calibration" } else { "log" }
   scope: Scope = :spell(peer, earlier_calls, 5s - Duration.from_ms(shortfall))
-  in_lab(records, () => {
-    result = run_with(records, [Trouble { scope, response: refusal.response() }])
+  in_lab(Records { ..records, troubles: [Trouble { scope, response: refusal.response() }] }, () => {
+    result = run_command("r1")
     expect result.exit_code == 0 and gist(result) == List.filled_by(20, i => "s{i} {i + 2} 0")
   })
 }
@@ -1566,7 +1544,6 @@ test "however and whenever a server is busy for up to 5s, the report is the heal
 type Fate = answered | missing | broken | refused(Refusal) | hung | hung_after_a_page
 
 fn Fate.trouble(self, scope: Scope) -> Trouble? {
-  hang = FakeResponse { delay_ms: 11_000 }
   match self {
     :answered => none
     :missing => Trouble { scope, response: FakeResponse { status: 404 } }
@@ -1585,9 +1562,9 @@ fn check_fates(fates: [Fate], is_fixed: Bool) {
     if fate.trouble(request_of(i, is_fixed)) is some(trouble) { troubles.push(trouble) }
   }
 
-  in_lab(records, () => {
+  in_lab(Records { ..records, troubles }, () => {
     var last_answer = Clock.now(), asked = Set<Int>()
-    result = run_with(records, troubles)
+    result = run_command("r1")
     for call in Peers.calls {
       i = sighting_of(call) else continue
       asked.add(i)
@@ -1637,7 +1614,6 @@ test "a server that goes on failing is given a minute, and less than three" {
 }
 
 test "a server that asks for a long wait and then hangs is given less than three minutes" {
-  hang = FakeResponse { delay_ms: 11_000 }
   busy = FakeResponse { status: 503, headers: [("retry-after", "49")] }
   var records = one_request_each(40, false)
 
