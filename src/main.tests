@@ -6,7 +6,16 @@ import server/scenarios {
   Behavior, CommandResult, FakeResponse, PeerRequest, Peers, checkpoint, main_host, peer_address,
   run_command, set_peer, set_peer_behavior, wait,
 }
-import ./fake_lab { Lab, Measured, Records, Rewrite, Sampled, Scope, Seen, Timed, Trouble, hang }
+import ./end_to_end/fixtures {
+  AnswerMs, Busy, GridPoint, Refusal, RetryAfter, ahead, cart, cart_on_odom, cart_time, drive,
+  early_cart, from_cart, mounted, one_request_each, since, skewed_cart, still, the_hour, timed,
+  two_clocks_each, until, with_period,
+}
+import ./end_to_end/harness {
+  Times, chains, corrected, gist, is_unasked, lacks_motion, routes_asked, run_on, times,
+  uncorrected,
+}
+import ./fake_lab { Lab, Records, Rewrite, Sampled, Scope, Seen, Timed, Trouble, hang }
 import ./model { Asked, Expected, Used }
 import ./moments { ms }
 
@@ -20,52 +29,6 @@ fn in_lab(records: Records, story: fn()) {
     "CALIBRATION_URL={peer_address("calibration")}",
   ]
   scenarios.run(main, autostart: false, settings: variables, story)
-}
-
-// Inside `in_lab`, this runs the command on other records, and forgets the calls so far.
-fn run_on(records: Records, command_line: Str = "r1") -> CommandResult {
-  Peers.load(records)
-  run_command(command_line)
-}
-
-// Each line of the report, as "id x y" or "id reason link".
-fn gist(result: CommandResult) -> List<Text> {
-  result.stdout.lines().map(text => {
-    line = json.parse(text)
-    id = line.at("id").text()
-    if line.at("status").text() == "placed" {
-      return "{id} {line.at("x").float()} {line.at("y").float()}"
-    }
-
-    reason = line.at("reason").text()
-    if reason is "unreadable_sighting" | "conflicting_sightings" { return "{id} {reason}" }
-
-    "{id} {reason} {line.at("link").at("frame").text()}"
-  })
-}
-
-fn ahead(id: Str, at_ms: Int, frame: Str = "camera") -> Seen {
-  Seen { id, at: ms(at_ms), frame, x: 2.0, y: 0.0 }
-}
-
-// The base faces north and drives north at 1 m/s, while the camera swings through straight ahead.
-// The mast is moved forward at 1 s. The base is reset after 2 s, and logs nothing from 2.2 to 3 s.
-fn drive(sightings: [Seen]) -> Records {
-  var records = Records { sightings: copy sightings }
-  for i in 0..=20 {
-    at = ms(i * 200)
-    degrees = if i % 2 == 0 { 350.0 } else { 10.0 }
-    records.samples.push(("camera", Sampled { at, x: 0.0, y: 0.0, degrees }))
-    if 11 < i < 15 { continue }
-
-    epoch = if i <= 10 { 0 } else { 1 }
-    records.samples.push(("base", Sampled { at, x: 10.0, y: F64(i) * 0.2, degrees: 90.0, epoch }))
-  }
-
-  mast = Measured { id: "m1", parent: "base", valid_from: ms(0), x: 0.5, y: 0.0, degrees: 0.0 }
-  records.mounts.push(("mast", mast))
-  records.mounts.push(("mast", Measured { ..mast, id: "m2", valid_from: ms(1000), x: 0.75 }))
-  records
 }
 
 test "sightings are placed with the calibration of their own time" {
@@ -110,8 +73,6 @@ test "a --max-gap of thousands of years bridges any gap" {
     expect gist(run_command("r1 --max-gap 99999999h")) == ["c 10 5.25"]
   })
 }
-
-fn still(at: Moment) -> (Text, Sampled) { ("base", Sampled { at, x: 0.0, y: 0.0, degrees: 0.0 }) }
 
 test "without --max-gap, 500ms is bridged and a microsecond more isn't" {
   records = Records {
@@ -160,11 +121,6 @@ test "a calibration may be dated beyond the years 0000 to 9999, as servers mark 
   in_lab(Records { sightings: [ahead("a", 0, "lidar")], mounts, rewrite }, () => {
     expect gist(run_command("r1")) == ["a 3 0"]
   })
-}
-
-fn mounted(frame: Str, parent: Str, from_ms: Int, x: F64) -> (Text, Measured) {
-  id = "{frame} on {parent}"
-  (frame, Measured { id, parent, valid_from: ms(from_ms), x, y: 0.0, degrees: 0.0 })
 }
 
 test "a part that was moved to another fixed frame is placed through that frame" {
@@ -477,39 +433,6 @@ test "with only empty lists, --clocks changes nothing in the report" (seed: u64)
 
 // ## Each link's own limit
 
-// The cart's times are in milliseconds after 2027-01-05T10:00:00Z.
-fn cart_time(count: Int) -> Moment { Moment.from_ms(1_799_143_200_000 + count) }
-
-fn from_cart(id: Str, at_ms: Int, frame: Str = "cam") -> Seen {
-  Seen { id, at: cart_time(at_ms), frame, x: 0.0, y: 0.0 }
-}
-
-// The base's x is its sample's stamp, in seconds. The camera is 1 m ahead of it, and 2 m from 5 s.
-fn cart(sightings: [Seen]) -> Records {
-  m1 = Measured { id: "m1", parent: "base", valid_from: cart_time(0), x: 1.0, y: 0.0, degrees: 0.0 }
-  m2 = Measured { ..m1, id: "m2", valid_from: cart_time(5000), x: 2.0 }
-  Records {
-    moving: Map.of_pairs([("base", "map")]),
-    sightings: copy sightings,
-    samples: List.filled_by(101, i => {
-      ("base", Sampled { at: cart_time(i * 100), x: F64(i) / 10.0, y: 0.0, degrees: 0.0 })
-    }),
-    mounts: [("cam", m1), ("cam", m2)],
-  }
-}
-
-// The base drops three samples, and moves on a frame that's only sampled each second.
-fn cart_on_odom() -> Records {
-  var records = cart([from_cart("a", 1050), from_cart("b", 2200)])
-  records.moving = Map.of_pairs([("base", "odom"), ("odom", "map"), ("arm", "base")])
-  records.samples.retain(((_, sample)) => not (cart_time(2100) <= sample.at <= cart_time(2300)))
-  for second in 0..=10 {
-    records.samples.push(("odom", still(cart_time(second * 1000)).1))
-  }
-
-  records
-}
-
 test "a slow link's limit doesn't bridge a fast link's dropout" {
   in_lab(cart_on_odom(), () => {
     result = run_command("r1 --max-gap odom=1s --max-gap 100ms")
@@ -553,31 +476,6 @@ test "the limits are read before the servers' addresses" {
 }
 
 // ## Clocks
-
-fn timed(id: Str, from_ms: Int, ahead_us: Int) -> Timed {
-  Timed { id, valid_from: cart_time(from_ms), ahead_us }
-}
-
-// The cart, with its camera's clock 40 ms ahead.
-fn early_cart(sightings: [Seen]) -> Records {
-  Records { ..cart(sightings), sighting_clocks: [("cam", timed("c1", 0, 40_000))] }
-}
-
-data Times is Json { at: Moment, seen: Moment?, clock: Text? }
-
-fn times(result: CommandResult) -> List<Times> {
-  result.stdout.lines().map(line => json.decode<Times>(line))
-}
-
-fn corrected(at_ms: Int, seen_ms: Int) -> Times {
-  Times { at: cart_time(at_ms), seen: cart_time(seen_ms), clock: "c1" }
-}
-
-fn uncorrected(at_ms: Int) -> Times { Times { at: cart_time(at_ms), seen: none, clock: none } }
-
-fn chains(result: CommandResult) -> List<List<Used>> {
-  result.stdout.lines().map(line => json.parse(line).at("chain").decode<List<Used>>())
-}
 
 // Each call for a clock so far, as "frame stamps".
 fn clocks_asked() -> List<Text> {
@@ -648,11 +546,6 @@ test "a true instant outside the years 0000 to 9999 is an overflow of the sighti
       expect times(result) == [Times { at, seen: none, clock: none }]
     }
   })
-}
-
-// The early cart, with its base's motion clock 3 s ahead.
-fn skewed_cart(sightings: [Seen]) -> Records {
-  Records { ..early_cart(sightings), motion_clocks: [("base", timed("b1", 0, 3_000_000))] }
 }
 
 fn base_between(before_ms: Int, after_ms: Int, clock: Str) -> Used {
@@ -771,15 +664,9 @@ test "each clock is asked for once, and only if a sighting may need it" {
 
 // ## One period of a run
 
-// The options for a period of the cart's run.
-fn since(at_ms: Int) -> Text { "--since {cart_time(at_ms)}" }
-fn until(at_ms: Int) -> Text { "--until {cart_time(at_ms)}" }
-
 fn shuffled_cart() -> Records {
   cart([from_cart("a", 3000), from_cart("b", 1000), from_cart("c", 6000), from_cart("d", 2000)])
 }
-
-fn routes_asked() -> List<Text> { Peers.calls.map(call => call.route[1]) }
 
 test "only the period's sightings have lines, in the log's order, and the rest are counted" {
   (options, lines, counts) = each<(Text, List<Text>, Text)>(
@@ -877,18 +764,6 @@ test "the help describes both ends of the period" {
     help = run_command("--help").stdout
     expect help.contains("--since WHEN") and help.contains("--until WHEN")
   })
-}
-
-// The random runs' true instants are on a grid of 50 ms, from -0.7 to 10.6 s.
-type GridPoint = Int where -15 <= it <= 215
-
-// Either end may be open, and they may come in either order.
-fn with_period(clocks: Bool, one: GridPoint?, other: GridPoint?) -> Asked {
-  if one is some(a) and other is some(b) {
-    return Asked { clocks, since: ms(min(a, b) * 50), until: ms(max(a, b) * 50 + 50) }
-  }
-
-  Asked { clocks, since: one.map(at => ms(at * 50)), until: other.map(at => ms(at * 50)) }
 }
 
 test "the report of any period agrees with the model" (
@@ -1263,22 +1138,6 @@ test "whatever fails, no clock is taken to be right" {
   })
 }
 
-// Sighting i is in a moving frame of its own, whose one sample is only found by both of its clocks.
-fn two_clocks_each(count: Int) -> Records {
-  var records = Records {}
-  for i in 0..count {
-    frame = "f {i}&"
-    records.moving[frame] = "map"
-    records.sightings.push(from_cart("s{i}", 1000 + i, frame))
-    records.sighting_clocks.push((frame, timed("c{i}", 0, i * 1000)))
-    records.motion_clocks.push((frame, timed("b{i}", 0, i * 7000)))
-    at = cart_time(1000 + i * 7)
-    records.samples.push((frame, Sampled { at, x: F64(i), y: 0.0, degrees: 0.0 }))
-  }
-
-  records
-}
-
 test "among many clocks, each frame gets its own, and a bad one costs no other" {
   bad = each(0, 7, 8, 19)
   scope: Scope = :clock("f {bad}&", each("sightings", "motion"))
@@ -1320,24 +1179,6 @@ test "a clock's id is a name, as a calibration's is" {
 }
 
 // ## Bad stretches and outages
-
-// The base drives east for an hour, and is sampled every 100 ms. There's a sighting each second.
-fn the_hour(frame: Str = "base") -> Records {
-  Records {
-    sightings: List.filled_by(3600, i => ahead("s{i}", i * 1000 + 50, frame)),
-    samples: List.filled_by(36_001, i => {
-      ("base", Sampled { at: ms(i * 100), x: F64(i), y: 0.0, degrees: 0.0 })
-    }),
-    mounts: [mounted("cam", "base", 0, 0.5)],
-    page_size: 1000,
-  }
-}
-
-fn is_unasked(line: Str) -> Bool { line.contains("wasn't asked for") }
-
-fn lacks_motion(line: Str) -> Bool {
-  json.parse(line).at("reason").opt_text() == "motion_unavailable"
-}
 
 // The trouble is a stretch of the log, which may only cost the sightings within 31 s of it.
 fn check_bad_stretch(records: Records, start: Moment, end: Moment, response: FakeResponse) {
@@ -1468,22 +1309,6 @@ test "the hour is over within three minutes if its motion always hangs or is bus
   })
 }
 
-// Sighting i needs a request of its own, which has two pages. That's for the calibrations of frame
-// f{i} if `is_fixed`, and otherwise for the base's motion at minute i.
-fn one_request_each(count: Int, is_fixed: Bool) -> Records {
-  var records = Records {}
-  for i in 0..count {
-    records.sightings.push(ahead("s{i}", i * 60_000, if is_fixed { "f{i}" } else { "base" }))
-    for step in 0..4 {
-      records.mounts.push(mounted("f{i}", "map", -step, F64(i)))
-      at = ms(i * 60_000 + step)
-      records.samples.push(("base", Sampled { at, x: F64(i), y: 0.0, degrees: 0.0 }))
-    }
-  }
-
-  records
-}
-
 fn request_of(i: Int, is_fixed: Bool) -> Scope {
   if is_fixed { :history("f{i}") } else { :stretch(ms(i * 60_000), ms(i * 60_000)) }
 }
@@ -1492,35 +1317,6 @@ fn request_of(i: Int, is_fixed: Bool) -> Scope {
 fn sighting_of(call: PeerRequest) -> Int? {
   if call.route[1] == "mounts" { return call.query["frame"][1..].to_int() }
   (try time.parse(try call.query.get("to"))).ms() / 60_000
-}
-
-// A status of 0 drops the connection.
-table Busy    | status: Int {
-  throttled   | 429
-  bad_gateway | 502
-  unavailable | 503
-  timed_out   | 504
-  dropped     | 0
-}
-
-table Pace | delay_ms: Int {
-  instant  | 0
-  brisk    | 300
-  slow     | 1200
-  crawling | 9000
-}
-
-table RetryAfter | headers: List<(Text, Text)> {
-  unsaid         | []
-  one_second     | [("retry-after", "1")]
-  some_seconds   | [("retry-after", "16")]
-  an_hour        | [("retry-after", "3600")]
-}
-
-data Refusal { busy: Busy, pace: Pace, retry_after: RetryAfter }
-
-fn Refusal.response(self) -> FakeResponse {
-  FakeResponse { status: @busy.status, delay_ms: @pace.delay_ms, headers: @retry_after.headers }
 }
 
 type CallCount = Int where 0 <= it < 40
@@ -1687,9 +1483,6 @@ test "a busy answer is tried again, unless it says not to" {
 }
 
 type Route = rig | sightings | clocks | mounts | motion
-
-// The simulation may add a little to each delay, so this stops just short of 10 s.
-type AnswerMs = Int where 0 <= it <= 9900
 
 test "whatever its Retry-After, one busy answer costs nothing if the server then answers in time" (
   busy: Busy,
