@@ -22,65 +22,14 @@ import ./moments { ms }
 with scenarios
 with Peers = Lab.new()
 
-fn in_lab(records: Records, story: fn()) {
+// Runs the story on a machine that has the real main, and whose two servers have these records.
+pub fn in_lab(records: Records, story: fn()) {
   Peers.load(records)
   variables: [Str] = [
     "LOG_URL={peer_address("log")}",
     "CALIBRATION_URL={peer_address("calibration")}",
   ]
   scenarios.run(main, autostart: false, settings: variables, story)
-}
-
-test "sightings are placed with the calibration of their own time" {
-  in_lab(drive([ahead("late", 1100), ahead("early", 100)]), () => {
-    result = run_command("r1")
-    expect gist(result) == ["late 10 3.85", "early 10 2.6"]
-    expect result.exit_code == 0 and result.stderr == "sightmap: 2 placed, 0 rejected\n"
-  })
-}
-
-test "each sighting that can't be placed is explained" {
-  sightings = [
-    ahead("a", -100),
-    ahead("b", 2100),
-    ahead("c", 2500),
-    ahead("d", 3100),
-    ahead("e", 4100),
-    ahead("f", 100, "lidar"),
-  ]
-  in_lab(drive(sightings), () => {
-    result = run_command("r1")
-    expect gist(result) == [
-      "a no_calibration mast",
-      "b reset base",
-      "c gap base",
-      "d 10 5.85",
-      "e gap camera",
-      "f no_calibration lidar",
-    ]
-    expect result.exit_code == 1 and result.stderr == "sightmap: 1 placed, 5 rejected\n"
-  })
-}
-
-test "--max-gap bridges a longer gap, but never a reset" {
-  in_lab(drive([ahead("b", 2100), ahead("c", 2500)]), () => {
-    expect gist(run_command("r1 --max-gap 800ms")) == ["b reset base", "c 10 5.25"]
-  })
-}
-
-test "a --max-gap of thousands of years bridges any gap" {
-  in_lab(drive([ahead("c", 2500)]), () => {
-    expect gist(run_command("r1 --max-gap 99999999h")) == ["c 10 5.25"]
-  })
-}
-
-test "without --max-gap, 500ms is bridged and a microsecond more isn't" {
-  records = Records {
-    sightings: [ahead("a", 250, "base"), ahead("b", 750, "base")],
-    samples: [still(ms(0)), still(ms(500)), still(ms(1000) + 1us)],
-  }
-
-  in_lab(records, () => { expect gist(run_command("r1")) == ["a 2 0", "b gap base"] })
 }
 
 // The fake log server panics at a time that isn't RFC 3339.
@@ -120,60 +69,6 @@ test "a calibration may be dated beyond the years 0000 to 9999, as servers mark 
   mounts = [mounted("lidar", "map", 0, 1.0)]
   in_lab(Records { sightings: [ahead("a", 0, "lidar")], mounts, rewrite }, () => {
     expect gist(run_command("r1")) == ["a 3 0"]
-  })
-}
-
-test "a part that was moved to another fixed frame is placed through that frame" {
-  records = Records {
-    sightings: [ahead("a", 50, "lidar"), ahead("b", 150, "lidar"), ahead("c", 250, "lidar")],
-    mounts: [
-      mounted("lidar", "map", 0, 1.0),
-      mounted("lidar", "shelf", 100, 1.0),
-      mounted("lidar", "base", 200, 1.0),
-      mounted("shelf", "wall", 0, 10.0),
-      mounted("wall", "map", 0, 100.0),
-    ],
-    samples: [still(ms(250))],
-  }
-
-  in_lab(records, () => {
-    expect gist(run_command("r1")) == ["a 3 0", "b 113 0", "c 3 0"]
-  })
-}
-
-test "a moving frame's calibrations are ignored, and aren't asked for" {
-  var records = cart([from_cart("a", 3000)])
-  records.moving["cam"] = "base"
-  for i in 0..=100 { records.samples.push(("cam", still(cart_time(i * 100)).1)) }
-  in_lab(records, () => {
-    result = run_command("r1")
-    expect gist(result) == ["a 3 0"] and result.exit_code == 0
-    expect not routes_asked().has("mounts")
-  })
-}
-
-test "a position that's too large is rejected at the link that made it so" {
-  records = Records {
-    sightings: [ahead("a", 0, "lidar")],
-    mounts: [
-      mounted("lidar", "shelf", 0, 1e308),
-      mounted("shelf", "wall", 0, 1e308),
-      mounted("wall", "map", 0, 0.0),
-    ],
-  }
-
-  in_lab(records, () => { expect gist(run_command("r1")) == ["a overflow shelf"] })
-}
-
-test "a bad or disputed record has its line, and counts as rejected" {
-  (bad, reason) = each<(List<Seen>, Text)>(
-    ([ahead("b", 0, "")], "unreadable_sighting"),
-    ([ahead("b", 0, "map"), ahead("b", 1, "map")], "conflicting_sightings"),
-  )
-  in_lab(drive(bad + [ahead("a", 0, "map")]), () => {
-    result = run_command("r1")
-    expect gist(result) == ["b {reason}", "a 2 0"]
-    expect result.exit_code == 1 and result.stderr == "sightmap: 1 placed, 1 rejected\n"
   })
 }
 
@@ -329,13 +224,6 @@ test "moving frames that can't be read are blamed on a surrogate pair only if th
   })
 }
 
-test "a run with no sightings has an empty report" {
-  in_lab(drive([]), () => {
-    result = run_command("r1")
-    expect result.exit_code == 0 and result.stdout == ""
-  })
-}
-
 test "a wrong command line or setting exits with 2" {
   in_lab(drive([]), () => {
     result = run_command(each("", "''", "r1 --max-gap 0s", "LOG_URL= r1", "CALIBRATION_URL=x r1"))
@@ -432,31 +320,6 @@ test "with only empty lists, --clocks changes nothing in the report" (seed: u64)
 }
 
 // ## Each link's own limit
-
-test "a slow link's limit doesn't bridge a fast link's dropout" {
-  in_lab(cart_on_odom(), () => {
-    result = run_command("r1 --max-gap odom=1s --max-gap 100ms")
-    expect gist(result) == ["a 2.05 0", "b gap base"]
-    expect result.stdout.contains(`"link":{"frame":"base","parent":"odom"}`)
-    expect gist(run_command("r1 --max-gap 1s")) == ["a 2.05 0", "b 3.2 0"]
-  })
-}
-
-test "a limit for a frame that doesn't move is refused by name" {
-  frame = each("cam", "map", "oddom")
-  in_lab(cart_on_odom(), () => {
-    expect run_command("r1 --max-gap odom=1s --max-gap {frame}=1s") == CommandResult {
-      exit_code: 2,
-      stderr: "sightmap: --max-gap: {frame} isn't a moving frame in run r1\n",
-    }
-  })
-}
-
-test "a limit may be for a moving frame that no sighting needs" {
-  in_lab(cart_on_odom(), () => {
-    expect run_command("r1 --max-gap arm=1s") == run_command("r1")
-  })
-}
 
 test "the limits are read before the servers' addresses" {
   (options, complaint) = each<(Text, Text)>(
