@@ -1,5 +1,6 @@
 // Fetches what a run's sightings need. A call that fails is recorded where its answer would have
 // been, so it only costs the sightings that depend on it.
+import ./batches { Answer }
 import ./calibration_server { CalibrationServer }
 import ./chain { Mounting, Rig }
 import ./clocks { Clocks }
@@ -9,7 +10,6 @@ import ./gaps { Limits }
 import ./log_server { LogServer, Setup }
 import ./motion { MaxGap, Track }
 import ./recording { Recording, Samples, Stretch, serve }
-import ./service { Answer }
 import ./sightings { Sighting }
 import ./windows { Window }
 
@@ -19,7 +19,7 @@ pub fn clocks(server: CalibrationServer, robot: Str, stamps: Stamps, frames: [Te
 
   // Each frame has its own answer, and a failure is never taken for a clock that's right.
   claim result is :measured(histories)
-    and any service.ask_each<Text, Timeline<Duration>>(asked, _) returned answers {
+    and any batches.ask_each<Text, Timeline<Duration>>(asked, _) returned answers {
       asked == frames and every frame, history in histories {
         any i, answer in answers {
           asked.get(i) == frame and match answer {
@@ -30,7 +30,7 @@ pub fn clocks(server: CalibrationServer, robot: Str, stamps: Stamps, frames: [Te
       }
     }
 
-  answers = service.ask_each(frames, frame => {
+  answers = batches.ask_each(frames, frame => {
     claim if succeeds {
       any CalibrationServer.clock(_, owner, asked, kind) returned offsets {
         owner == robot and asked == frame and kind == stamps and result == offsets
@@ -111,7 +111,7 @@ fn look_up(edit found: Rig, server: CalibrationServer, setup: Setup, frames: [Te
   }
 
   // Each fixed frame has its own answer, and a failure is never taken for a lack of measurements.
-  claim any service.ask_each<Text, Timeline<Mounting>>(asked, _) returned answers {
+  claim any batches.ask_each<Text, Timeline<Mounting>>(asked, _) returned answers {
     asked == frames.filter(frame => not setup.moving.has(frame))
       and every frame in asked { has_answer(found, frame, asked, answers) }
   }
@@ -132,7 +132,7 @@ fn look_up(edit found: Rig, server: CalibrationServer, setup: Setup, frames: [Te
   }
 
   fixed = frames.filter(frame => not setup.moving.has(frame))
-  answers = service.ask_each(fixed, frame => {
+  answers = batches.ask_each(fixed, frame => {
     claim if succeeds {
       any CalibrationServer.history(_, robot, asked) returned history {
         robot == setup.robot and asked == frame and identical(result, history)
@@ -217,7 +217,7 @@ fn motion(server: LogServer, frame: Str, times: [Moment], max_gap: MaxGap) -> Li
   claim every at in times { serve(result, at) }
 
   // Each window has its own answer, and a failure is never taken for a lack of samples.
-  claim any service.ask_each<Window, Track>(wanted, _) returned answers {
+  claim any batches.ask_each<Window, Track>(wanted, _) returned answers {
     result.map(stretch => stretch.window) == wanted and every i, answer in answers {
       match answer {
         :got(track) => identical(result[i].samples, :known(track))
@@ -227,7 +227,7 @@ fn motion(server: LogServer, frame: Str, times: [Moment], max_gap: MaxGap) -> Li
   }
 
   wanted = windows.around(times, max_gap)
-  answers = service.ask_each(wanted, window => {
+  answers = batches.ask_each(wanted, window => {
     claim if succeeds {
       any LogServer.motion(_, asked, first, last) returned track {
         asked == frame and (first, last) == window.reach(max_gap) and identical(result, track)

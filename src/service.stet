@@ -1,20 +1,15 @@
 // What the calls to both servers have in common. Every time limit here goes by a Stopwatch.
 import backoff { Backoff }
 import json { Json }
-import tasks
 import web
 import ./stopwatch { Stopwatch }
 import ./wire { Exact }
 
-const calls_at_once = 8
 const usual_tries = 4
 const try_timeout = 10s
 
 // A server that's down or busy for this long costs no answer.
 const longest_blip = 5s
-
-// One that has been for this long is given up on.
-const patience = 60s
 
 // Every try begins before a call has taken this long, and has its full time. A server may fail
 // during one batch and be given up on after another, so two such calls and `patience` have to fit
@@ -27,8 +22,6 @@ const busy_statuses: List<u16> = [429, 502, 503, 504]
 // `is_outage` says that the server as a whole seems to be the trouble, and not what was asked of
 // it.
 pub data Failure { why: Text, is_outage: Bool = false }
-
-pub type Answer<T> = got(T) | failed(Failure)
 
 pub fn client(url: Url) -> web.Client { web.Client { site: web.site(url), timeout: forever } }
 
@@ -162,39 +155,4 @@ pub fn get_list<T: Json + Owned>(api: web.Client, path: Url) -> List<T> {
       fail Failure { ..failure, is_outage: false }
     }
   }
-}
-
-// Asks several questions at a time, and returns their answers in order. Once they've met nothing
-// but an outage for `patience`, the rest fail unasked, or a server that hangs would take its
-// timeouts for each of them.
-pub fn ask_each<Q, T: Owned>(
-  questions: [Q],
-  ask: concurrent fn(Q) -> T fails Failure,
-) -> List<Answer<T>> {
-  claim result.size == questions.size
-
-  var answers = List<Answer<T>>(), since_up = Stopwatch()
-  while answers.size < questions.size {
-    batch = questions[answers.size..].first_items(calls_at_once)
-    answers.append(since_up.time(() => tasks.map(batch, question => answer(() => ask(question)))))
-    match outage(answers.last_items(batch.size)) {
-      none => since_up = Stopwatch()
-      some(failure) => if since_up.elapsed >= patience {
-        why = "it wasn't asked for, since the server had failed for a minute: {failure.why}"
-        unasked = questions[answers.size..]
-        answers.append(unasked.map(_ => Answer<T>.failed(Failure { ..failure, why })))
-      }
-    }
-  }
-
-  answers
-}
-
-fn answer<T: Owned>(ask: fn() -> T fails Failure) -> Answer<T> {
-  :got(ask() catch failure { return :failed(failure) })
-}
-
-fn outage<T>(answers: [Answer<T>]) -> Failure? {
-  is_total = answers.all(each => each is :failed(failure) and failure.is_outage)
-  if is_total and answers.last() is some(:failed(failure)) { failure } else { none }
 }
