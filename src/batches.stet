@@ -5,7 +5,8 @@ import ./stopwatch { Stopwatch }
 
 const calls_at_once = 8
 
-// A server that has been down or busy for this long is given up on.
+// A server that has been down or busy for this long is given up on. That has to fit in
+// README.md's three minutes, as `tries.last_try_start` explains.
 const patience = 60s
 
 pub type Answer<T> = got(T) | failed(Failure)
