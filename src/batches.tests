@@ -7,12 +7,12 @@ fn doubled_except_21_to_40(number: Int, is_outage: Bool) -> Int {
 
 test "questions that fail by themselves don't stop the rest" {
   answers = ask_each(List.filled_by(50, i => i), number => doubled_except_21_to_40(number, false))
-  expect answers[20] == :got(40) and answers[21] is :failed(_) and answers[49] == :got(98)
+  expect answers[20] == :known(40) and answers[21] is :unavailable(_) and answers[49] == :known(98)
 }
 
 test "after a minute of outages, the rest fail unasked" {
   answers = ask_each(List.filled_by(50, i => i), number => doubled_except_21_to_40(number, true))
-  expect answers[20] == :got(40) and answers[21..].all(each => each is :failed(_))
+  expect answers[20] == :known(40) and answers[21..].all(each => each is :unavailable(_))
 }
 
 type Fate = answered | refused | outage
@@ -39,11 +39,11 @@ test "each question has its own answer, or says that it wasn't asked" (
     }
 
     if is_given_up {
-      expect answers[i] is :failed(failure) and failure.why.starts_with("it wasn't asked for")
+      expect answers[i] is :unavailable(why) and why.starts_with("it wasn't asked for")
     } else if fate is :answered {
-      expect answers[i] == :got(i)
+      expect answers[i] == :known(i)
     } else {
-      expect answers[i] is :failed(failure) and failure.why == "no {i}"
+      expect answers[i] is :unavailable(why) and why == "no {i}"
     }
   }
 }

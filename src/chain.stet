@@ -40,7 +40,7 @@ pub spec fn Rig.had(self, link: Link, at: Moment) -> Bool {
     not @moving.has(link.frame)
       and link.parent == mount.value.parent
       and @fixed.get(link.frame) is some(history)
-      and history.applies(mount, at)
+      and dated.applies(history, mount, at)
   } else {
     @moving.get(link.frame) == link.parent
   }
@@ -65,7 +65,7 @@ pub spec fn Rig.has_fault(self, frame: Str, at: Moment, fault: Fault) -> Bool {
   not @moving.has(frame)
     and @fixed.get(frame) is some(history)
     and fault is :calibration(lapse)
-    and history.has_lapse(at, lapse)
+    and dated.has_lapse(history, at, lapse)
 }
 
 // The chain from `start` gets as far as the named link, which has no calibration or closes a
@@ -146,7 +146,7 @@ fn Rig.link(self, frame: Str, at: Moment) -> Link {
   if @moving.get(frame) is some(parent) { return Link { frame, parent, mount: none } }
 
   history = @fixed.get(frame) else panic("every fixed frame that can be reached was looked up")
-  mount = history.valid_at(at) catch lapse { fail Fault.calibration(lapse) }
+  mount = dated.valid_at(history, at) catch lapse { fail Fault.calibration(lapse) }
   Link { frame, parent: mount.value.parent, mount }
 }
 

@@ -24,11 +24,11 @@ spec fn Clocks.is_right(self, frame: Str) -> Bool {
 // The offset applied to the frame's clock at that time. None stands for a clock that's right.
 pub spec fn Clocks.had(self, frame: Str, offset: Offset?, at: Moment) -> Bool {
   measurement = offset else return @is_right(frame)
-  @history(frame) is some(history) and history.applies(measurement, at)
+  @history(frame) is some(history) and dated.applies(history, measurement, at)
 }
 
 pub spec fn Clocks.has_lapse(self, frame: Str, at: Moment, lapse: Lapse) -> Bool {
-  not @is_right(frame) and @history(frame) is some(history) and history.has_lapse(at, lapse)
+  not @is_right(frame) and @history(frame) is some(history) and dated.has_lapse(history, at, lapse)
 }
 
 pub fn Clocks.offset(self, frame: Str, at: Moment) -> Offset? {
@@ -45,7 +45,7 @@ pub fn Clocks.offset(self, frame: Str, at: Moment) -> Offset? {
   if history is :known(timeline) and timeline.listed.is_empty() {
     none
   } else {
-    history.valid_at(at)
+    dated.valid_at(history, at)
   }
 }
 

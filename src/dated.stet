@@ -1,5 +1,6 @@
 // Which of a frame's dated measurements applied at an instant.
 import ./fault { Lapse }
+import ./fetched { Fetched }
 
 pub data Measurement<T> { id: Text, value: T, valid_from: Moment, valid_until: Moment? }
 
@@ -9,7 +10,7 @@ pub type Timeline<T> { pub readonly listed: List<Measurement<T>> }
     @listed[i].valid_from <= @listed[j].valid_from
   }
 
-pub type History<T> = known(Timeline<T>) | unavailable(why: Text)
+pub type History<T> = Fetched<Timeline<T>>
 
 // The measurements may come in any order, and more than once.
 pub fn Timeline.new<T>(take listed: List<Measurement<T>>) -> Timeline<T> {
@@ -27,8 +28,12 @@ spec fn Measurement.is_latest<T: Equal>(self, listed: [Measurement<T>], at: Mome
 }
 
 // The measurement had begun, hadn't expired, and had neither a rival nor a successor.
-pub spec fn History.applies<T: Equal>(self, measurement: Measurement<T>, at: Moment) -> Bool {
-  self is :known(Timeline { listed })
+pub spec fn applies<T: Equal>(
+  history: History<T>,
+  measurement: Measurement<T>,
+  at: Moment,
+) -> Bool {
+  history is :known(Timeline { listed })
     and listed.has(measurement)
     and measurement.valid_from <= at
     and not (measurement.valid_until is some(end) and end <= at)
@@ -36,8 +41,8 @@ pub spec fn History.applies<T: Equal>(self, measurement: Measurement<T>, at: Mom
 }
 
 // What the lapse says is true of the history at that instant.
-pub spec fn History.has_lapse<T: Equal>(self, at: Moment, lapse: Lapse) -> Bool {
-  match self {
+pub spec fn has_lapse<T: Equal>(history: History<T>, at: Moment, lapse: Lapse) -> Bool {
+  match history {
     :unavailable(why) => lapse == :unavailable(why)
     :known(Timeline { listed }) => match lapse {
       :none_begun => every each in listed { at < each.valid_from }
@@ -62,15 +67,15 @@ pub spec fn History.has_lapse<T: Equal>(self, at: Moment, lapse: Lapse) -> Bool 
 }
 
 // A measurement replaces all older ones for good, so none of them comes back when it expires.
-pub fn History.valid_at<T: Equal + Copy>(self, at: Moment) -> Measurement<T> {
-  claim if succeeds { @applies(result, at) }
+pub fn valid_at<T: Equal + Copy>(history: History<T>, at: Moment) -> Measurement<T> {
+  claim if succeeds { applies(history, result, at) }
   claim every good: Measurement<T> {
-    if @applies(good, at) { succeeds and result == good }
+    if applies(history, good, at) { succeeds and result == good }
   }
 
-  claim if fails lapse { @has_lapse(at, lapse) }
+  claim if fails lapse { has_lapse(history, at, lapse) }
 
-  listed = match self {
+  listed = match history {
     :known(timeline) => timeline.listed
     :unavailable(why) => fail Lapse.unavailable(why)
   }

@@ -9,36 +9,36 @@ fn measured(id: Str, start: Int, end: Int? = none) -> Measurement<Int> {
   }
 }
 
-fn valid_at(listed: [Measurement<Int>], at: Moment) -> Measurement<Int> {
-  History<Int>.known(Timeline(copy listed)).valid_at(at)
+fn valid_in(listed: [Measurement<Int>], at: Moment) -> Measurement<Int> {
+  valid_at(History<Int>.known(Timeline(copy listed)), at)
 }
 
 test "a measurement applies from its own instant until the next one's" {
   history = [measured("b", 20), measured("far future", 200_000_000_000), measured("a", 10)]
-  expect valid_at(history, second(10)).id == "a"
-  expect valid_at(history, second(20) - 1us).id == "a"
-  expect valid_at(history, second(20)).id == "b"
+  expect valid_in(history, second(10)).id == "a"
+  expect valid_in(history, second(20) - 1us).id == "a"
+  expect valid_in(history, second(20)).id == "b"
 }
 
 test "a later measurement isn't used for an earlier sighting" {
-  expect valid_at([measured("a", 10)], second(10) - 1us) fails :none_begun
-  expect valid_at([], second(10)) fails :none_begun
+  expect valid_in([measured("a", 10)], second(10) - 1us) fails :none_begun
+  expect valid_in([], second(10)) fails :none_begun
 }
 
 test "an expired measurement doesn't bring an older one back" {
   history = [measured("a", 10), measured("b", 20, 30)]
-  expect valid_at(history, second(30) - 1us).id == "b"
-  expect valid_at(history, second(30)) fails :expired("b", _)
+  expect valid_in(history, second(30) - 1us).id == "b"
+  expect valid_in(history, second(30)) fails :expired("b", _)
 }
 
 test "two measurements from the same instant conflict until a newer one replaces them" {
   history = [measured("a", 10), measured("b", 10), measured("c", 20)]
-  expect valid_at(history, second(15)) fails :conflicting(_, _)
-  expect valid_at(history, second(20)).id == "c"
+  expect valid_in(history, second(15)) fails :conflicting(_, _)
+  expect valid_in(history, second(20)).id == "c"
 }
 
 test "a measurement that's listed twice is no conflict" {
-  expect valid_at([measured("a", 10), measured("a", 10)], second(15)).id == "a"
+  expect valid_in([measured("a", 10), measured("a", 10)], second(15)).id == "a"
 }
 
 test "a conflict names the first two that differ, in the server's order" {
@@ -49,5 +49,5 @@ test "a conflict names the first two that differ, in the server's order" {
     measured("b", 10),
     measured("a", 10),
   ]
-  expect valid_at(history, second(15)) fails :conflicting("z", "b")
+  expect valid_in(history, second(15)) fails :conflicting("z", "b")
 }

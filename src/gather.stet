@@ -1,6 +1,6 @@
 // Fetches what a run's sightings need. A call that fails is recorded where its answer would have
 // been, so it only costs the sightings that depend on it.
-import ./batches { Answer }
+import ./batches
 import ./calibration_server { CalibrationServer }
 import ./chain { Mounting, Rig }
 import ./clocks { Clocks }
@@ -9,7 +9,7 @@ import ./fault { Stamps }
 import ./gaps { Limits }
 import ./log_server { LogServer, Setup }
 import ./motion { MaxGap, Track }
-import ./recording { Recording, Samples, Stretch, serve }
+import ./recording { Recording, Stretch, serve }
 import ./sightings { Sighting }
 import ./windows { Window }
 
@@ -21,12 +21,7 @@ pub fn clocks(server: CalibrationServer, robot: Str, stamps: Stamps, frames: [Te
   claim result is :measured(histories)
     and any batches.ask_each<Text, Timeline<Duration>>(asked, _) returned answers {
       asked == frames and every frame, history in histories {
-        any i, answer in answers {
-          asked.get(i) == frame and match answer {
-            :got(offsets) => history == :known(offsets)
-            :failed(failure) => history == :unavailable(failure.why)
-          }
-        }
+        any i, answer in answers { asked.get(i) == frame and history == answer }
       }
     }
 
@@ -41,12 +36,7 @@ pub fn clocks(server: CalibrationServer, robot: Str, stamps: Stamps, frames: [Te
   })
 
   var histories = Map<Text, History<Duration>>()
-  for i, answer in take answers {
-    histories[frames[i]] = match take answer {
-      :got(offsets) => :known(offsets)
-      :failed(failure) => :unavailable(failure.why)
-    }
-  }
+  for i, answer in take answers { histories[frames[i]] = answer }
 
   :measured(histories)
 }
@@ -156,24 +146,13 @@ fn look_up(edit found: Rig, server: CalibrationServer, setup: Setup, frames: [Te
 
     invariant every frame in fixed[..i] { has_answer(found, frame, fixed, given) }
 
-    found.fixed[fixed[i]] = match take answer {
-      :got(history) => :known(history)
-      :failed(failure) => :unavailable(failure.why)
-    }
+    found.fixed[fixed[i]] = answer
   }
 }
 
-spec fn has_answer(
-  found: Rig,
-  frame: Str,
-  asked: [Text],
-  answers: [Answer<Timeline<Mounting>>],
-) -> Bool {
+spec fn has_answer(found: Rig, frame: Str, asked: [Text], answers: [History<Mounting>]) -> Bool {
   any i, answer in answers {
-    asked.get(i) == frame and match answer {
-      :got(history) => found.fixed.get(frame) is some(:known(kept)) and identical(kept, history)
-      :failed(failure) => found.fixed.get(frame) == :unavailable(failure.why)
-    }
+    asked.get(i) == frame and found.fixed.get(frame) is some(kept) and identical(kept, answer)
   }
 }
 
@@ -218,12 +197,8 @@ fn motion(server: LogServer, frame: Str, times: [Moment], max_gap: MaxGap) -> Li
 
   // Each window has its own answer, and a failure is never taken for a lack of samples.
   claim any batches.ask_each<Window, Track>(wanted, _) returned answers {
-    result.map(stretch => stretch.window) == wanted and every i, answer in answers {
-      match answer {
-        :got(track) => identical(result[i].samples, :known(track))
-        :failed(failure) => result[i].samples == :unavailable(failure.why)
-      }
-    }
+    result.map(stretch => stretch.window) == wanted
+      and every i, answer in answers { identical(result[i].samples, answer) }
   }
 
   wanted = windows.around(times, max_gap)
@@ -242,12 +217,7 @@ fn motion(server: LogServer, frame: Str, times: [Moment], max_gap: MaxGap) -> Li
   for i, answer in take answers {
     invariant stretches.map(stretch => stretch.window) == wanted[..i]
 
-    samples: Samples = match take answer {
-      :got(track) => :known(track)
-      :failed(failure) => :unavailable(failure.why)
-    }
-
-    stretches.push(Stretch { window: wanted[i], samples })
+    stretches.push(Stretch { window: wanted[i], samples: answer })
   }
 
   stretches

@@ -1,15 +1,16 @@
 import ./chain { Mount, Mounting }
 import ./dated { Timeline }
 import ./fault { Fault }
+import ./fetched { Fetched }
 import ./gaps { Limits }
 import ./moments { ms }
 import ./motion { Sample, Track }
-import ./recording { Samples, Stretch }
+import ./recording { Stretch }
 import ./windows { Window }
 
 fn posed(x: F64, y: F64, degrees: Int) -> Pose { Pose { x, y, heading: degrees * 1_000_000 } }
 
-fn moves(start: Pose, end: Pose, end_epoch: Int = 0) -> Samples {
+fn moves(start: Pose, end: Pose, end_epoch: Int = 0) -> Fetched<Track> {
   :known(Track([
     Sample { at: ms(0), pose: start, epoch: 0 },
     Sample { at: ms(100), pose: end, epoch: end_epoch },
@@ -32,7 +33,7 @@ fn lab_rig() -> Rig {
 }
 
 // Halfway through, the camera looks to the base's left.
-fn with_base(base: Samples) -> Recording {
+fn with_base(base: Fetched<Track>) -> Recording {
   window = Window { first: ms(0), last: ms(100) }
   camera = moves(posed(0.0, 0.0, 80), posed(0.0, 0.0, 100))
   Recording {
@@ -58,7 +59,7 @@ test "a sighting is carried from the camera over the mast and the base to the ma
 }
 
 test "the broken link is named, even at the far end of the chain" {
-  (base, fault) = each<(Samples, Fault)>(
+  (base, fault) = each<(Fetched<Track>, Fault)>(
     (moves(posed(0.0, 0.0, 0), posed(1.0, 0.0, 0), 1), :reset(ms(0), ms(100))),
     (moves(posed(-1e308, 0.0, 0), posed(1e308, 0.0, 0)), :overflow),
     (:unavailable("down"), :motion_unavailable("down")),

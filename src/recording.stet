@@ -1,12 +1,12 @@
 // The motion that was fetched for a run.
 import ./clocks { Clocks, Offset }
 import ./fault { Fault }
+import ./fetched { Fetched }
 import ./gaps { Limits }
 import ./motion { Reading, Track }
 import ./windows { Window }
 
-pub type Samples = known(Track) | unavailable(why: Text)
-pub data Stretch { window: Window, samples: Samples }
+pub data Stretch { window: Window, samples: Fetched<Track> }
 
 // `clocks` are those that stamp motion, and the stretches go by their stamps.
 pub data Recording { limits: Limits, clocks: Clocks, stretches: Map<Text, List<Stretch>> }
