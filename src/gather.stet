@@ -58,7 +58,8 @@ pub fn rig(server: CalibrationServer, setup: Setup, sightings: [Sighting]) -> Ri
       if found.has_parent(frame, parent) { found.knows(parent) or frontier.has(parent) }
     }
 
-    look_up(edit found, server, setup, frontier)
+    copy_moving(edit found, setup, frontier)
+    fetch_fixed(edit found, server, setup, frontier)
     parents = frontier.flat_map(frame => parents_of(found, frame))
     prove every frame in frontier {
       every parent: Text {
@@ -88,15 +89,41 @@ fn unknown(found: Rig, frames: [Text]) -> List<Text> {
   })
 }
 
-fn look_up(edit found: Rig, server: CalibrationServer, setup: Setup, frames: [Text]) {
-  claim if follows(old found, setup) { follows(found, setup) }
+// Adds those of the frames that move, with the parents that the log gave them.
+fn copy_moving(edit found: Rig, setup: Setup, frames: [Text]) {
+  claim identical(found.fixed, (old found).fixed)
   claim every frame: Text {
-    found.knows(frame) == ((old found).knows(frame) or frames.has(frame))
+    found.moving.get(frame)
+      == if frames.has(frame) and setup.moving.has(frame) {
+        setup.moving.get(frame)
+      } else {
+        (old found).moving.get(frame)
+      }
   }
 
-  claim every frame: Text, parent: Text {
-    if found.has_parent(frame, parent) {
-      (old found).has_parent(frame, parent) or frames.has(frame)
+  for i, frame in frames {
+    invariant identical(found.fixed, (old found).fixed)
+    invariant every other: Text {
+      found.moving.get(other)
+        == if frames[..i].has(other) and setup.moving.has(other) {
+          setup.moving.get(other)
+        } else {
+          (old found).moving.get(other)
+        }
+    }
+
+    if setup.moving.get(frame) is some(parent) { found.moving[frame] = parent }
+  }
+}
+
+// Adds those of the frames that don't move, with their calibrations.
+fn fetch_fixed(edit found: Rig, server: CalibrationServer, setup: Setup, frames: [Text]) {
+  claim identical(found.moving, (old found).moving)
+  claim every frame: Text {
+    if frames.has(frame) and not setup.moving.has(frame) {
+      found.fixed.has(frame)
+    } else {
+      identical(found.fixed.get(frame), (old found).fixed.get(frame))
     }
   }
 
@@ -104,21 +131,6 @@ fn look_up(edit found: Rig, server: CalibrationServer, setup: Setup, frames: [Te
   claim any batches.ask_each<Text, Timeline<Mounting>>(asked, _) returned answers {
     asked == frames.filter(frame => not setup.moving.has(frame))
       and every frame in asked { has_answer(found, frame, asked, answers) }
-  }
-
-  spec earlier = found
-  for i, frame in frames {
-    invariant identical(found.fixed, earlier.fixed)
-    invariant every other: Text {
-      found.moving.get(other)
-        == if frames[..i].has(other) and setup.moving.has(other) {
-          setup.moving.get(other)
-        } else {
-          earlier.moving.get(other)
-        }
-    }
-
-    if setup.moving.get(frame) is some(parent) { found.moving[frame] = parent }
   }
 
   fixed = frames.filter(frame => not setup.moving.has(frame))
@@ -132,15 +144,14 @@ fn look_up(edit found: Rig, server: CalibrationServer, setup: Setup, frames: [Te
     server.history(setup.robot, frame)
   })
 
-  spec with_moving = found
   spec given = answers
   for i, answer in take answers {
-    invariant identical(found.moving, with_moving.moving)
+    invariant identical(found.moving, (old found).moving)
     invariant every other: Text {
       if fixed[..i].has(other) {
         found.fixed.has(other)
       } else {
-        identical(found.fixed.get(other), earlier.fixed.get(other))
+        identical(found.fixed.get(other), (old found).fixed.get(other))
       }
     }
 
