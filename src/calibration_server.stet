@@ -5,7 +5,7 @@ import web
 import ./chain { Mount, Mounting }
 import ./clocks { Offset }
 import ./dated { Timeline }
-import ./fault { Stamps }
+import ./fault { ClockKind }
 import ./service
 import ./wire { Finite, Name, Time }
 
@@ -60,7 +60,12 @@ type AheadMicros = Int where -86_400_000_000 <= it <= 86_400_000_000
 data ClockRecord is Json { id: Name, valid_from: Time, valid_until: Time?, ahead_us: AheadMicros }
 
 // As with a history of mounts, one bad measurement fails the call.
-pub fn CalibrationServer.clock(self, robot: Str, frame: Str, stamps: Stamps) -> Timeline<Duration> {
+pub fn CalibrationServer.clock(
+  self,
+  robot: Str,
+  frame: Str,
+  kind: ClockKind,
+) -> Timeline<Duration> {
   claim if succeeds {
     any service.get_list<ClockRecord>(_, _) returned records {
       result.listed.size == records.size
@@ -74,7 +79,7 @@ pub fn CalibrationServer.clock(self, robot: Str, frame: Str, stamps: Stamps) -> 
   }
 
   records =
-    service.get_list<ClockRecord>(@api, "/clocks?robot={robot}&frame={frame}&stamps={stamps.name}")
+    service.get_list<ClockRecord>(@api, "/clocks?robot={robot}&frame={frame}&stamps={kind.name}")
   Timeline(records.map(record => Offset {
     id: record.id.value,
     value: record.ahead_us * 1us,

@@ -7,7 +7,7 @@ pub type Fault =
   | conflicting_samples(at: Moment)
   | motion_unavailable(why: Text)
   | calibration(Lapse)
-  | clock(Stamps, Lapse)
+  | clock(ClockKind, Lapse)
   // That measurement of the motion clock didn't apply when one of these samples was taken.
   | clock_change(id: Text, before: Moment, after: Moment)
   // That measurement of the sighting's clock takes it out of the years 0000 to 9999.
@@ -26,7 +26,7 @@ pub type Lapse =
   | unavailable(why: Text)
 
 // Each frame has two clocks, which are named for what they stamp.
-pub type Stamps = sightings | motion
+pub type ClockKind = sightings | motion
 
 // The link may be fine, but a server didn't say.
 pub fn Fault.is_server_failure(self) -> Bool {

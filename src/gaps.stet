@@ -23,12 +23,12 @@ pub Choice is FromText {
   }
 }
 
-data Time { max_gap: MaxGap }
-Time is cli.Cli { max_gap as "TIME" }
+data GapOperand { max_gap: MaxGap }
+GapOperand is cli.Cli { max_gap as "TIME" }
 
 // `time.parse_duration` would round off a part of a microsecond, which a command line refuses.
 fn read_time(text: Str) -> MaxGap? {
-  (cli.parse<Time>("sightmap", ["--", text]) catch _ { return none }).max_gap
+  (cli.parse<GapOperand>("sightmap", ["--", text]) catch _ { return none }).max_gap
 }
 
 // In the order of the command line.

@@ -5,7 +5,7 @@ import ./calibration_server { CalibrationServer }
 import ./chain { Mounting, Rig }
 import ./clocks { Clocks }
 import ./dated { History, Timeline }
-import ./fault { Stamps }
+import ./fault { ClockKind }
 import ./gaps { Limits }
 import ./log_server { LogServer, Setup }
 import ./motion { MaxGap, Track }
@@ -14,7 +14,7 @@ import ./sightings { Sighting }
 import ./windows { Window }
 
 // The frames are all different.
-pub fn clocks(server: CalibrationServer, robot: Str, stamps: Stamps, frames: [Text]) -> Clocks {
+pub fn clocks(server: CalibrationServer, robot: Str, kind: ClockKind, frames: [Text]) -> Clocks {
   claim every frame in frames { result.knows(frame) }
 
   // Each frame has its own answer, and a failure is never taken for a clock that's right.
@@ -27,12 +27,12 @@ pub fn clocks(server: CalibrationServer, robot: Str, stamps: Stamps, frames: [Te
 
   answers = batches.ask_each(frames, frame => {
     claim if succeeds {
-      any CalibrationServer.clock(_, owner, asked, kind) returned offsets {
-        owner == robot and asked == frame and kind == stamps and result == offsets
+      any CalibrationServer.clock(_, owner, asked, asked_kind) returned offsets {
+        owner == robot and asked == frame and asked_kind == kind and result == offsets
       }
     }
 
-    server.clock(robot, frame, stamps)
+    server.clock(robot, frame, kind)
   })
 
   var histories = Map<Text, History<Duration>>()

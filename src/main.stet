@@ -106,11 +106,11 @@ fn survey(
   // With --clocks no clock is taken on trust, and without it none is asked for.
   claim before placing.place_all(_, sighting_clocks, _, recording) {
     if asks_clocks {
-      (any gather.clocks(_, _, stamps, _) returned fetched {
-        stamps is :sightings and identical(fetched, sighting_clocks)
+      (any gather.clocks(_, _, kind, _) returned fetched {
+        kind is :sightings and identical(fetched, sighting_clocks)
       })
-        and any gather.clocks(_, _, stamps, _) returned fetched {
-          stamps is :motion and identical(fetched, recording.clocks)
+        and any gather.clocks(_, _, kind, _) returned fetched {
+          kind is :motion and identical(fetched, recording.clocks)
         }
     } else {
       sighting_clocks is :trusted and recording.clocks is :trusted and gather.clocks never called
@@ -142,7 +142,7 @@ fn survey(
   }
 
   recording = gather.recording(log, instants, motion_clocks, limits)
-  prove every sighting in sightings { placing.was_fetched(sighting, rig, recording) }
+  prove every sighting in sightings { placing.chain_was_fetched(sighting, rig, recording) }
   Findings {
     verdicts: placing.place_all(kept, sighting_clocks, rig, recording),
     left_out: if period.is_whole_run() { none } else { total - kept.entries.size },

@@ -32,7 +32,7 @@ fn Period.has(self, at: Moment) -> Bool {
 
 // A sighting whose true instant isn't known may have been seen in the period, so it's kept.
 fn Period.keeps(self, entry: Entry, clocks: Clocks) -> Bool {
-  proved require if entry is :seen(sighting) { timing.was_fetched(sighting, clocks) }
+  proved require if entry is :seen(sighting) { timing.clock_was_fetched(sighting, clocks) }
   claim result == not @leaves_out(entry, clocks)
 
   :seen(sighting) = entry else return true
@@ -43,7 +43,7 @@ fn Period.keeps(self, entry: Entry, clocks: Clocks) -> Bool {
 // `clocks` are those that stamp sightings.
 pub fn Period.select(self, take roll: Roll, clocks: Clocks) -> Roll {
   proved require every _, entry in roll.entries {
-    if entry is :seen(sighting) { timing.was_fetched(sighting, clocks) }
+    if entry is :seen(sighting) { timing.clock_was_fetched(sighting, clocks) }
   }
 
   claim @selects(old roll, clocks, result)

@@ -9,7 +9,11 @@ import ./timing { Correction }
 
 // A link, and where its frame was at the instant.
 pub data Step { link: Link, pose: Pose, source: Source }
-pub type Source = calibration(id: Text) | samples(before: Moment, after: Moment, clock: Text?)
+
+// `measurement_id` is that of any measurement of the motion clock that the samples were found by.
+pub type Source =
+  | calibration(id: Text)
+  | samples(before: Moment, after: Moment, measurement_id: Text?)
 
 pub data Placement { point: Point, steps: List<Step> }
 
@@ -72,9 +76,9 @@ pub spec fn lists(instants: Map<Text, List<Moment>>, frame: Str, at: Moment) -> 
 
 // All that placing the sighting can need was asked for, whatever the servers answered.
 spec fn is_ready(sighting: Sighting, clocks: Clocks, rig: Rig, recording: Recording) -> Bool {
-  timing.was_fetched(sighting, clocks) and every correction: Correction? {
+  timing.clock_was_fetched(sighting, clocks) and every correction: Correction? {
     if timing.is_true(correction, sighting, clocks) {
-      was_fetched(timing.corrected(sighting, correction), rig, recording)
+      chain_was_fetched(timing.corrected(sighting, correction), rig, recording)
     }
   }
 }
@@ -149,7 +153,7 @@ pub spec fn is_right(
 // From here on, a sighting's `at` is its true instant.
 
 // Its chain's calibrations and motion were asked for.
-pub spec fn was_fetched(sighting: Sighting, rig: Rig, recording: Recording) -> Bool {
+pub spec fn chain_was_fetched(sighting: Sighting, rig: Rig, recording: Recording) -> Bool {
   rig.is_closed() and rig.knows(sighting.frame) and every frame: Text {
     if needs_motion(sighting, rig, frame) { recording.covers(frame, sighting.at) }
   }
@@ -199,9 +203,12 @@ spec fn has_true_pose(step: Step, at: Moment, recording: Recording) -> Bool {
 
   if not recording.covers(step.link.frame, at) { return false }
 
-  TimedReading { reading, clock } = recording.read(step.link.frame, at) catch _ { return false }
+  TimedReading { reading, measurement_id } = recording.read(step.link.frame, at) catch _ {
+    return false
+  }
+
   identical(step.pose, reading.pose)
-    and step.source == :samples(reading.before, reading.after, clock)
+    and step.source == :samples(reading.before, reading.after, measurement_id)
 }
 
 spec fn carried(start: Point, steps: [Step]) -> Point {
@@ -210,7 +217,7 @@ spec fn carried(start: Point, steps: [Step]) -> Point {
 }
 
 fn place(sighting: Sighting, rig: Rig, recording: Recording) -> Placement {
-  proved require was_fetched(sighting, rig, recording)
+  proved require chain_was_fetched(sighting, rig, recording)
   claim if succeeds { is_sound(result, sighting, rig, recording) }
   claim if fails broken { is_broken(broken, sighting, rig, recording) }
   claim if has_good_chain(sighting, rig, recording) {
@@ -240,11 +247,11 @@ fn resolve(link: Link, at: Moment, recording: Recording) -> Step {
     return Step { link, pose: mount.value.pose, source: :calibration(mount.id) }
   }
 
-  TimedReading { reading, clock } = recording.read(link.frame, at) catch fault {
+  TimedReading { reading, measurement_id } = recording.read(link.frame, at) catch fault {
     fail BrokenLink { frame: link.frame, parent: link.parent, fault }
   }
 
-  Step { link, pose: reading.pose, source: :samples(reading.before, reading.after, clock) }
+  Step { link, pose: reading.pose, source: :samples(reading.before, reading.after, measurement_id) }
 }
 
 fn carry(start: Point, steps: [Step]) -> Point {

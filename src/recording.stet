@@ -12,7 +12,7 @@ pub data Stretch { window: Window, samples: Fetched<Track> }
 pub data Recording { limits: Limits, clocks: Clocks, stretches: Map<Text, List<Stretch>> }
 
 // A reading, and the id of any measurement of the clock that it was found by.
-pub data TimedReading { reading: Reading, clock: Text? }
+pub data TimedReading { reading: Reading, measurement_id: Text? }
 
 // All that it takes to read the frame's motion at that true instant was asked for.
 pub spec fn Recording.covers(self, frame: Str, at: Moment) -> Bool {
@@ -40,7 +40,7 @@ spec fn Recording.gives(self, frame: Str, at: Moment, offset: Offset?, reading: 
 // The fault is true of the frame's clock at that true instant, or else of its samples.
 pub spec fn Recording.has_fault(self, frame: Str, at: Moment, fault: Fault) -> Bool {
   match fault {
-    :clock(stamps, lapse) => stamps is :motion and @clocks.has_lapse(frame, at, lapse)
+    :clock(kind, lapse) => kind is :motion and @clocks.has_lapse(frame, at, lapse)
     :clock_change(id, before, after) => any offset: Offset, reading: Reading {
       @gives(frame, at, offset, reading)
         and not @is_steady(frame, offset, reading)
@@ -62,7 +62,7 @@ pub fn Recording.read(self, frame: Str, at: Moment) -> TimedReading {
     any offset: Offset? {
       @gives(frame, at, offset, result.reading)
         and @is_steady(frame, offset, result.reading)
-        and result.clock == offset?.id
+        and result.measurement_id == offset?.id
     }
   }
 
@@ -87,7 +87,7 @@ pub fn Recording.read(self, frame: Str, at: Moment) -> TimedReading {
     fail Fault.clock_change(used.id, reading.before, reading.after)
   }
 
-  TimedReading { reading, clock: offset?.id }
+  TimedReading { reading, measurement_id: offset?.id }
 }
 
 // The frame's motion around that stamp was asked for, and its stretches are in order of time.

@@ -50,7 +50,7 @@ spec fn Line.tells(self, verdict: Verdict) -> Bool {
   }
 
   is_refusal = @status is :rejected and @x is none and @y is none and @chain is none
-  is_timed = @seen == verdict.correction?.seen and @clock == verdict.correction?.clock
+  is_timed = @seen == verdict.correction?.seen and @clock == verdict.correction?.measurement_id
   is_named and is_timed and match verdict.outcome {
     :placed(_, placement) => @status is :placed
       and identical(@x, some(to_micrometre(placement.point.x)))
@@ -80,7 +80,7 @@ fn fields_of(verdict: Verdict) -> Line {
     :record(record) => fields.record = record
   }
 
-  Line { ..fields, seen: verdict.correction?.seen, clock: verdict.correction?.clock }
+  Line { ..fields, seen: verdict.correction?.seen, clock: verdict.correction?.measurement_id }
 }
 
 fn about(sighting: Sighting, status: Status) -> Line {
@@ -103,7 +103,11 @@ fn link_line(step: Step) -> LinkLine {
   link = LinkLine { frame: step.link.frame, parent: step.link.parent }
   match step.source {
     :calibration(id) => LinkLine { ..link, calibration: id }
-    :samples(before, after, clock) => LinkLine { ..link, samples: (before, after), clock }
+    :samples(before, after, measurement_id) => LinkLine {
+      ..link,
+      samples: (before, after),
+      clock: measurement_id,
+    }
   }
 }
 
@@ -157,13 +161,12 @@ fn explain(fault: Fault) -> Text {
     :calibration(:conflicting(id, rival_id)) =>
       "calibrations {id} and {rival_id} differ, but take effect at the same time"
     :calibration(:unavailable(why)) => "its calibrations couldn't be fetched: {why}"
-    :clock(stamps, :none_begun) => "its {stamps.name} clock hadn't been measured yet at that time"
-    :clock(stamps, :expired(id, at)) =>
-      "measurement {id} of its {stamps.name} clock expired at {at}"
-    :clock(stamps, :conflicting(id, rival_id)) =>
-      "measurements {id} and {rival_id} of its {stamps.name} clock differ, but begin together"
-    :clock(stamps, :unavailable(why)) =>
-      "the measurements of its {stamps.name} clock couldn't be fetched: {why}"
+    :clock(kind, :none_begun) => "its {kind.name} clock hadn't been measured yet at that time"
+    :clock(kind, :expired(id, at)) => "measurement {id} of its {kind.name} clock expired at {at}"
+    :clock(kind, :conflicting(id, rival_id)) =>
+      "measurements {id} and {rival_id} of its {kind.name} clock differ, but begin together"
+    :clock(kind, :unavailable(why)) =>
+      "the measurements of its {kind.name} clock couldn't be fetched: {why}"
     :clock_change(id, before, after) =>
       "measurement {id} of its motion clock doesn't cover both samples, at {before} and {after}"
     :time_overflow(id) =>

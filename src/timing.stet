@@ -6,7 +6,7 @@ import ./sightings { Roll, Sighting }
 import ./wire
 
 // The true instant, and the id of the measurement that gave it.
-pub data Correction { seen: Moment, clock: Text }
+pub data Correction { seen: Moment, measurement_id: Text }
 
 // A sighting in the map's own frame is placed whenever it was seen.
 pub fn frames_to_ask(roll: Roll) -> List<Text> {
@@ -30,7 +30,7 @@ pub fn frames_to_ask(roll: Roll) -> List<Text> {
   frames.keys()
 }
 
-pub spec fn was_fetched(sighting: Sighting, clocks: Clocks) -> Bool {
+pub spec fn clock_was_fetched(sighting: Sighting, clocks: Clocks) -> Bool {
   sighting.frame == chain.map_frame or clocks.knows(sighting.frame)
 }
 
@@ -41,7 +41,7 @@ pub spec fn is_true(correction: Correction?, sighting: Sighting, clocks: Clocks)
   made = correction else return clocks.had(sighting.frame, none, sighting.at)
   wire.earliest <= made.seen <= wire.latest and any offset: Offset {
     clocks.had(sighting.frame, offset, sighting.at)
-      and made.clock == offset.id
+      and made.measurement_id == offset.id
       and made.seen == sighting.at - offset.value
   }
 }
@@ -60,7 +60,7 @@ pub spec fn has_fault(sighting: Sighting, clocks: Clocks, fault: Fault) -> Bool 
 }
 
 pub fn correction(sighting: Sighting, clocks: Clocks) -> Correction? {
-  proved require was_fetched(sighting, clocks)
+  proved require clock_was_fetched(sighting, clocks)
   claim if succeeds { is_true(result, sighting, clocks) }
   claim if fails fault { has_fault(sighting, clocks, fault) }
   claim every good: Correction? {
@@ -74,7 +74,7 @@ pub fn correction(sighting: Sighting, clocks: Clocks) -> Correction? {
   })
 
   seen = wire.Writable.of(sighting.at - offset.value) else fail Fault.time_overflow(offset.id)
-  Correction { seen, clock: offset.id }
+  Correction { seen, measurement_id: offset.id }
 }
 
 // The stamp, less the measurement that was valid at it, if it needs one.
@@ -89,7 +89,7 @@ pub spec fn was_seen_at(sighting: Sighting, clocks: Clocks, at: Moment) -> Bool 
 // This is none if the clock has no usable measurement. Unlike a correction's, it may be in any
 // year.
 pub fn true_instant(sighting: Sighting, clocks: Clocks) -> Moment? {
-  proved require was_fetched(sighting, clocks)
+  proved require clock_was_fetched(sighting, clocks)
   claim if result is some(at) { was_seen_at(sighting, clocks, at) }
   claim every at: Moment {
     if was_seen_at(sighting, clocks, at) { result == at }
@@ -116,7 +116,7 @@ pub fn corrected(sighting: Sighting, correction: Correction?) -> Sighting {
 
 // Those whose clock has a fault are left out, since they need nothing more.
 pub fn all_corrected(take sightings: List<Sighting>, clocks: Clocks) -> List<Sighting> {
-  proved require every sighting in sightings { was_fetched(sighting, clocks) }
+  proved require every sighting in sightings { clock_was_fetched(sighting, clocks) }
   claim every sighting in old sightings {
     every good: Correction? {
       if is_true(good, sighting, clocks) {

@@ -1,9 +1,9 @@
-// Which stretches of a frame's motion to fetch. Instants that are close together share a request,
-// and the motion far from any instant is never fetched.
+// Which stretches of a frame's motion to fetch. Each window is one request, which serves several
+// instants and fetches all of the motion between them, needed or not.
 
 // A failed request costs all of its window's sightings, so a window spans only so many times the
-// longest allowed gap. It takes every instant in that span, even if the motion between them isn't
-// needed, since a bad stretch that fails many requests can't be told from an outage.
+// longest allowed gap. It takes every instant in that span, however far apart they are, since a bad
+// stretch that fails many requests can't be told from an outage.
 const max_gaps_per_window = 60
 
 // The first and last instants that it serves.
