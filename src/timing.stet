@@ -8,7 +8,9 @@ import ./wire
 // The true instant, and the id of the measurement that gave it.
 pub data Correction { seen: Moment, measurement_id: Text }
 
-// A sighting in the map's own frame is placed whenever it was seen.
+// A sighting in the map's own frame is in the same place whenever it was seen.
+fn needs_clock(sighting: Sighting) -> Bool { sighting.frame != chain.map_frame }
+
 pub fn frames_to_ask(roll: Roll) -> List<Text> {
   claim every _, entry in roll.entries {
     if entry is :seen(sighting) {
@@ -24,7 +26,7 @@ pub fn frames_to_ask(roll: Roll) -> List<Text> {
       }
     }
 
-    if entry is :seen(sighting) and sighting.frame != chain.map_frame { frames.add(sighting.frame) }
+    if entry is :seen(sighting) and needs_clock(sighting) { frames.add(sighting.frame) }
   }
 
   frames.keys()
@@ -67,14 +69,22 @@ pub fn correction(sighting: Sighting, clocks: Clocks) -> Correction? {
     if is_true(good, sighting, clocks) { succeeds and result == good }
   }
 
-  if sighting.frame == chain.map_frame { return none }
+  made = try correction_in_any_year(sighting, clocks)
+  if wire.Writable.of(made.seen) is none { fail Fault.time_overflow(made.measurement_id) }
+  made
+}
+
+// This is none if the stamp is right as it is.
+fn correction_in_any_year(sighting: Sighting, clocks: Clocks) -> Correction? {
+  proved require clock_was_fetched(sighting, clocks)
+
+  if not needs_clock(sighting) { return none }
 
   offset = try (clocks.offset(sighting.frame, sighting.at) catch lapse {
     fail Fault.clock(:sightings, lapse)
   })
 
-  seen = wire.Writable.of(sighting.at - offset.value) else fail Fault.time_overflow(offset.id)
-  Correction { seen, measurement_id: offset.id }
+  Correction { seen: sighting.at - offset.value, measurement_id: offset.id }
 }
 
 // The stamp, less the measurement that was valid at it, if it needs one.
@@ -100,10 +110,8 @@ pub fn true_instant(sighting: Sighting, clocks: Clocks) -> Moment? {
     if is_true(good, sighting, clocks) { result == corrected(sighting, good).at }
   }
 
-  if sighting.frame == chain.map_frame { return sighting.at }
-
-  offset = clocks.offset(sighting.frame, sighting.at) catch _ { return none }
-  sighting.at - (offset?.value else 0s)
+  made = correction_in_any_year(sighting, clocks) catch _ { return none }
+  made?.seen else sighting.at
 }
 
 // The sighting as a right clock would have stamped it.
