@@ -10,7 +10,7 @@ import ./gaps { Limits }
 import ./log_server { LogServer, Setup }
 import ./motion { MaxGap, Track }
 import ./recording { Recording, Stretch, serve }
-import ./sightings { Sighting }
+import ./timing { Observation }
 import ./windows { Window }
 
 // The frames are all different.
@@ -42,16 +42,16 @@ pub fn clocks(server: CalibrationServer, robot: Str, kind: ClockKind, frames: [T
 }
 
 // Works up from the sightings' frames, through every parent that each has ever had.
-pub fn rig(server: CalibrationServer, setup: Setup, sightings: [Sighting]) -> Rig {
-  claim result.is_closed() and every sighting in sightings { result.knows(sighting.frame) }
+pub fn rig(server: CalibrationServer, setup: Setup, observations: [Observation]) -> Rig {
+  claim result.is_closed() and every observation in observations { result.knows(observation.frame) }
   claim follows(result, setup)
 
   var found = Rig { moving: Map(), fixed: Map() }
-  var frontier = unknown(found, sightings.map(sighting => sighting.frame))
+  var frontier = unknown(found, observations.map(observation => observation.frame))
   while not frontier.is_empty() {
     invariant follows(found, setup) and not frontier.has(chain.map_frame)
-    invariant every sighting in sightings {
-      found.knows(sighting.frame) or frontier.has(sighting.frame)
+    invariant every observation in observations {
+      found.knows(observation.frame) or frontier.has(observation.frame)
     }
 
     invariant every frame: Text, parent: Text {

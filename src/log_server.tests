@@ -1,4 +1,5 @@
 import ./moments { ms }
+import ./sightings { readable }
 
 fn server() -> LogServer {
   LogServer { api: service.client("https://log.example"), run: "a/b" }
@@ -26,7 +27,7 @@ test "a bad sighting is kept beside the good ones" {
     roll = server().sightings()
     expect roll.entries.keys()
       == [:id("a"), :id("b"), :id("c"), :record(`{"id":7}`), :record("null")]
-    expect roll.readable().map(sighting => sighting.at.micros()) == [1_000_002]
+    expect readable(roll).map(sighting => sighting.at.micros()) == [1_000_002]
   }
 }
 
@@ -83,7 +84,7 @@ test "a label that was cut inside an emoji doesn't cost its sighting" {
     `{"id":"a","at":"1970-01-01T00:00:01Z","frame":"map","x":1,"y":2,"label":"cup \ud83d"}`,
   ])
   with Http = edit http {
-    expect server().sightings().readable()[0].label == "cup \u{fffd}"
+    expect readable(server().sightings())[0].label == "cup \u{fffd}"
   }
 }
 
@@ -156,7 +157,7 @@ test "a sighting is read with its own frame, point and label" {
   ])
   point = Point { x: -1.5, y: 2.0 }
   with Http = edit http {
-    expect server().sightings().readable()
+    expect readable(server().sightings())
       == [Sighting { at: Moment.from_seconds(-1), frame: "Cam 2", point, label: "cup" }]
   }
 }

@@ -132,9 +132,9 @@ fn survey(
 
   total = roll.entries.size
   kept = period.select(roll, sighting_clocks)
-  sightings = timing.all_corrected(kept.readable(), sighting_clocks)
-  rig = gather.rig(calibrations, setup, sightings)
-  instants = placing.instants_needed(sightings, rig)
+  observations = timing.all_corrected(kept, sighting_clocks)
+  rig = gather.rig(calibrations, setup, observations)
+  instants = placing.instants_needed(observations, rig)
   motion_clocks: Clocks = if asks_clocks {
     gather.clocks(calibrations, setup.robot, :motion, instants.keys())
   } else {
@@ -142,7 +142,7 @@ fn survey(
   }
 
   recording = gather.recording(log, instants, motion_clocks, limits)
-  prove every sighting in sightings { placing.chain_was_fetched(sighting, rig, recording) }
+  prove every observation in observations { placing.chain_was_fetched(observation, rig, recording) }
   Findings {
     verdicts: placing.place_all(kept, sighting_clocks, rig, recording),
     left_out: if period.is_whole_run() { none } else { total - kept.entries.size },

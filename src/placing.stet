@@ -5,7 +5,7 @@ import ./fault { BrokenLink }
 import ./pose { Point, Pose }
 import ./recording { Recording, TimedReading }
 import ./sightings { Entry, Key, Roll, Sighting }
-import ./timing { Correction }
+import ./timing { Correction, Observation }
 
 // A link, and where its frame was at the instant.
 pub data Step { link: Link, pose: Pose, source: Source }
@@ -25,54 +25,6 @@ pub type Outcome =
 
 // The outcome has the sighting as the log stamped it.
 pub data Verdict { key: Key, outcome: Outcome, correction: Correction? = none }
-
-// The sighting has a whole chain, and the frame is one of its moving links.
-pub spec fn needs_motion(sighting: Sighting, rig: Rig, frame: Str) -> Bool {
-  any links: List<Link> {
-    rig.is_path(links, sighting.frame, chain.map_frame, sighting.at)
-      and any link in links { link.mount is none and link.frame == frame }
-  }
-}
-
-// The true instants at which each moving frame's pose is needed, for these corrected sightings.
-pub fn instants_needed(sightings: [Sighting], rig: Rig) -> Map<Text, List<Moment>> {
-  proved require rig.is_closed() and every sighting in sightings { rig.knows(sighting.frame) }
-  claim every sighting in sightings {
-    every frame: Text {
-      if needs_motion(sighting, rig, frame) { lists(result, frame, sighting.at) }
-    }
-  }
-
-  var instants = Map<Text, List<Moment>>()
-  for i, sighting in sightings {
-    invariant every done in sightings[..i] {
-      every frame: Text {
-        if needs_motion(done, rig, frame) { lists(instants, frame, done.at) }
-      }
-    }
-
-    // `place` reports a broken chain, and reads no motion for it.
-    links = rig.chain(sighting.frame, sighting.at) catch _ { continue }
-    spec earlier = instants
-    for j, link in links {
-      invariant every frame: Text, at: Moment {
-        if lists(earlier, frame, at) { lists(instants, frame, at) }
-      }
-
-      invariant every done in links[..j] {
-        done.mount is not none or lists(instants, done.frame, sighting.at)
-      }
-
-      if link.mount is none { instants.get_or_insert(link.frame, []).push(sighting.at) }
-    }
-  }
-
-  instants
-}
-
-pub spec fn lists(instants: Map<Text, List<Moment>>, frame: Str, at: Moment) -> Bool {
-  instants.get(frame) is some(times) and times.has(at)
-}
 
 // All that placing the sighting can need was asked for, whatever the servers answered.
 spec fn is_ready(sighting: Sighting, clocks: Clocks, rig: Rig, recording: Recording) -> Bool {
@@ -135,9 +87,9 @@ pub spec fn is_right(
       and is_sound(placement, timing.corrected(sighting, verdict.correction), rig, recording)
     :rejected(sighting, broken) => identical(entry, :seen(sighting))
       and if timing.is_true(verdict.correction, sighting, clocks) {
-        seen = timing.corrected(sighting, verdict.correction)
-        is_broken(broken, seen, rig, recording)
-          and (broken.fault is :overflow or not has_good_chain(seen, rig, recording))
+        observation = timing.corrected(sighting, verdict.correction)
+        is_broken(broken, observation, rig, recording)
+          and (broken.fault is :overflow or not has_good_chain(observation, rig, recording))
       } else {
         verdict.correction is none
           and broken.frame == sighting.frame
@@ -150,40 +102,105 @@ pub spec fn is_right(
   }
 }
 
-// From here on, a sighting's `at` is its true instant.
+// The sighting has a whole chain, and the frame is one of its moving links.
+pub spec fn needs_motion(observation: Observation, rig: Rig, frame: Str) -> Bool {
+  any links: List<Link> {
+    rig.is_path(links, observation.frame, chain.map_frame, observation.seen)
+      and any link in links { link.mount is none and link.frame == frame }
+  }
+}
+
+// The true instants at which each moving frame's pose is needed.
+pub fn instants_needed(observations: [Observation], rig: Rig) -> Map<Text, List<Moment>> {
+  proved require rig.is_closed()
+    and every observation in observations { rig.knows(observation.frame) }
+  claim every observation in observations {
+    every frame: Text {
+      if needs_motion(observation, rig, frame) { lists(result, frame, observation.seen) }
+    }
+  }
+
+  var instants = Map<Text, List<Moment>>()
+  for i, observation in observations {
+    invariant every done in observations[..i] {
+      every frame: Text {
+        if needs_motion(done, rig, frame) { lists(instants, frame, done.seen) }
+      }
+    }
+
+    // `place` reports a broken chain, and reads no motion for it.
+    links = rig.chain(observation.frame, observation.seen) catch _ { continue }
+    spec earlier = instants
+    for j, link in links {
+      invariant every frame: Text, at: Moment {
+        if lists(earlier, frame, at) { lists(instants, frame, at) }
+      }
+
+      invariant every done in links[..j] {
+        done.mount is not none or lists(instants, done.frame, observation.seen)
+      }
+
+      if link.mount is none {
+        instants.get_or_insert(link.frame, []).push(observation.seen)
+      }
+    }
+  }
+
+  instants
+}
+
+pub spec fn lists(instants: Map<Text, List<Moment>>, frame: Str, at: Moment) -> Bool {
+  instants.get(frame) is some(times) and times.has(at)
+}
 
 // Its chain's calibrations and motion were asked for.
-pub spec fn chain_was_fetched(sighting: Sighting, rig: Rig, recording: Recording) -> Bool {
-  rig.is_closed() and rig.knows(sighting.frame) and every frame: Text {
-    if needs_motion(sighting, rig, frame) { recording.covers(frame, sighting.at) }
+pub spec fn chain_was_fetched(observation: Observation, rig: Rig, recording: Recording) -> Bool {
+  rig.is_closed() and rig.knows(observation.frame) and every frame: Text {
+    if needs_motion(observation, rig, frame) { recording.covers(frame, observation.seen) }
   }
 }
 
 // The steps lead from the sighting's frame to the map, by the links, calibrations and motion of its
 // own instant.
-spec fn is_good_chain(steps: [Step], sighting: Sighting, rig: Rig, recording: Recording) -> Bool {
-  rig.is_path(steps.map(step => step.link), sighting.frame, chain.map_frame, sighting.at)
-    and every step in steps { has_true_pose(step, sighting.at, recording) }
+spec fn is_good_chain(
+  steps: [Step],
+  observation: Observation,
+  rig: Rig,
+  recording: Recording,
+) -> Bool {
+  rig.is_path(steps.map(step => step.link), observation.frame, chain.map_frame, observation.seen)
+    and every step in steps { has_true_pose(step, observation.seen, recording) }
 }
 
-spec fn has_good_chain(sighting: Sighting, rig: Rig, recording: Recording) -> Bool {
-  any steps: List<Step> { is_good_chain(steps, sighting, rig, recording) }
+spec fn has_good_chain(observation: Observation, rig: Rig, recording: Recording) -> Bool {
+  any steps: List<Step> { is_good_chain(steps, observation, rig, recording) }
 }
 
 // The point went through every step of a good chain.
-spec fn is_sound(placement: Placement, sighting: Sighting, rig: Rig, recording: Recording) -> Bool {
-  is_good_chain(placement.steps, sighting, rig, recording)
-    and identical(placement.point, carried(sighting.point, placement.steps))
+spec fn is_sound(
+  placement: Placement,
+  observation: Observation,
+  rig: Rig,
+  recording: Recording,
+) -> Bool {
+  is_good_chain(placement.steps, observation, rig, recording)
+    and identical(placement.point, carried(observation.point, placement.steps))
 }
 
 // The link is on the sighting's own chain, and the fault is true of it at the sighting's instant.
-spec fn is_broken(broken: BrokenLink, sighting: Sighting, rig: Rig, recording: Recording) -> Bool {
-  rig.breaks_at(sighting.frame, sighting.at, broken)
-    or (needs_motion(sighting, rig, broken.frame)
+spec fn is_broken(
+  broken: BrokenLink,
+  observation: Observation,
+  rig: Rig,
+  recording: Recording,
+) -> Bool {
+  rig.breaks_at(observation.frame, observation.seen, broken)
+    or (needs_motion(observation, rig, broken.frame)
       and broken.parent == rig.moving.get(broken.frame)
-      and recording.has_fault(broken.frame, sighting.at, broken.fault))
+      and recording.has_fault(broken.frame, observation.seen, broken.fault))
     or any steps: List<Step> {
-      is_good_chain(steps, sighting, rig, recording) and overflows_at(broken, sighting.point, steps)
+      is_good_chain(steps, observation, rig, recording)
+        and overflows_at(broken, observation.point, steps)
     }
 }
 
@@ -216,17 +233,17 @@ spec fn carried(start: Point, steps: [Step]) -> Point {
   last.pose.to_parent(carried(start, steps[..steps.size - 1]))
 }
 
-fn place(sighting: Sighting, rig: Rig, recording: Recording) -> Placement {
-  proved require chain_was_fetched(sighting, rig, recording)
-  claim if succeeds { is_sound(result, sighting, rig, recording) }
-  claim if fails broken { is_broken(broken, sighting, rig, recording) }
-  claim if has_good_chain(sighting, rig, recording) {
+fn place(observation: Observation, rig: Rig, recording: Recording) -> Placement {
+  proved require chain_was_fetched(observation, rig, recording)
+  claim if succeeds { is_sound(result, observation, rig, recording) }
+  claim if fails broken { is_broken(broken, observation, rig, recording) }
+  claim if has_good_chain(observation, rig, recording) {
     succeeds or fails BrokenLink { fault: :overflow, .. }
   }
 
-  links = rig.chain(sighting.frame, sighting.at)
-  steps = links.map(link => resolve(link, sighting.at, recording))
-  Placement { point: carry(sighting.point, steps), steps }
+  links = rig.chain(observation.frame, observation.seen)
+  steps = links.map(link => resolve(link, observation.seen, recording))
+  Placement { point: carry(observation.point, steps), steps }
 }
 
 fn resolve(link: Link, at: Moment, recording: Recording) -> Step {

@@ -50,9 +50,11 @@ fn ahead(frame: Str, at_ms: Int) -> Sighting {
   Sighting { at: ms(at_ms), frame, point: Point { x: 2.0, y: 0.0 }, label: none }
 }
 
+fn observed(frame: Str, at_ms: Int) -> Observation { timing.corrected(ahead(frame, at_ms), none) }
+
 test "a sighting is carried from the camera over the mast and the base to the map" {
   northward = moves(posed(10.0, 4.0, 90), posed(10.0, 6.0, 90))
-  placement = place(ahead("camera", 50), lab_rig(), with_base(northward))
+  placement = place(observed("camera", 50), lab_rig(), with_base(northward))
   expect placement.point.x.is_near(8.0, 1e-12) and placement.point.y.is_near(5.5, 1e-12)
   expect placement.steps.map(step => step.source)
     == [:samples(ms(0), ms(100), none), :calibration("m1"), :samples(ms(0), ms(100), none)]
@@ -70,7 +72,8 @@ test "the broken link is named, even at the far end of the chain" {
 }
 
 test "motion is only needed for the moving links of whole chains" {
-  needed = instants_needed([ahead("camera", -1), ahead("camera", 5), ahead("mast", 7)], lab_rig())
+  needed =
+    instants_needed([observed("camera", -1), observed("camera", 5), observed("mast", 7)], lab_rig())
   expect needed == Map.of_pairs([("camera", [ms(5)]), ("base", [ms(5), ms(7)])])
 }
 

@@ -49,13 +49,3 @@ pub fn Roll.add(edit self, take key: Key, take entry: Entry) {
     @entries[key] = entry
   }
 }
-
-pub fn Roll.readable(self) -> List<Sighting> {
-  claim every _, entry in @entries {
-    if entry is :seen(sighting) {
-      any listed in result { identical(listed, sighting) }
-    }
-  }
-
-  @entries.filter_map((_, entry) => if entry is :seen(sighting) { sighting } else { none })
-}

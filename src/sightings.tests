@@ -1,3 +1,7 @@
+pub fn readable(roll: Roll) -> List<Sighting> {
+  roll.entries.filter_map((_, entry) => if entry is :seen(sighting) { sighting } else { none })
+}
+
 fn seen(x: F64) -> Entry {
   :seen(Sighting { at: Moment.epoch(), frame: "camera", point: Point { x, y: 0.0 }, label: none })
 }
@@ -6,7 +10,7 @@ test "a repeated record keeps its first place" {
   var roll = Roll()
   for id in ["b", "a", "b"] { roll.add(:id(id), seen(1.0)) }
   expect roll.entries.keys() == [:id("b"), :id("a")]
-  expect roll.readable().size == 2
+  expect readable(roll).size == 2
 }
 
 test "an id with different records stays disputed" {
@@ -16,7 +20,7 @@ test "an id with different records stays disputed" {
   }
 
   expect roll.entries.values() == [:disputed]
-  expect roll.readable().is_empty()
+  expect readable(roll).is_empty()
 }
 
 type Few = Int where 0 <= it < 3

@@ -2,11 +2,15 @@
 import ./chain
 import ./clocks { Clocks, Offset }
 import ./fault { Fault }
+import ./pose { Point }
 import ./sightings { Roll, Sighting }
 import ./wire
 
 // The true instant, and the id of the measurement that gave it.
 pub data Correction { seen: Moment, measurement_id: Text }
+
+// A sighting at its true instant. It has no stamp, so that nothing can be looked up by one.
+pub data Observation { seen: Moment, frame: Text, point: Point }
 
 // A sighting in the map's own frame is in the same place whenever it was seen.
 fn needs_clock(sighting: Sighting) -> Bool { sighting.frame != chain.map_frame }
@@ -107,35 +111,37 @@ pub fn true_instant(sighting: Sighting, clocks: Clocks) -> Moment? {
 
   // It's the instant that the sighting is placed at.
   claim every good: Correction? {
-    if is_true(good, sighting, clocks) { result == corrected(sighting, good).at }
+    if is_true(good, sighting, clocks) { result == corrected(sighting, good).seen }
   }
 
   made = correction_in_any_year(sighting, clocks) catch _ { return none }
   made?.seen else sighting.at
 }
 
-// The sighting as a right clock would have stamped it.
-pub fn corrected(sighting: Sighting, correction: Correction?) -> Sighting {
-  claim identical(result, Sighting { ..sighting, at: result.at })
-  claim result.at == if correction is some(made) { made.seen } else { sighting.at }
+pub fn corrected(sighting: Sighting, correction: Correction?) -> Observation {
+  claim result.frame == sighting.frame and identical(result.point, sighting.point)
+  claim result.seen == if correction is some(made) { made.seen } else { sighting.at }
 
-  Sighting { ..sighting, at: correction?.seen else sighting.at }
+  seen = correction?.seen else sighting.at
+  Observation { seen, frame: sighting.frame, point: sighting.point }
 }
 
-// Those whose clock has a fault are left out, since they need nothing more.
-pub fn all_corrected(take sightings: List<Sighting>, clocks: Clocks) -> List<Sighting> {
-  proved require every sighting in sightings { clock_was_fetched(sighting, clocks) }
-  claim every sighting in old sightings {
+// Sightings whose record or clock is bad are left out, since they need nothing more.
+pub fn all_corrected(roll: Roll, clocks: Clocks) -> List<Observation> {
+  proved require every _, entry in roll.entries {
+    if entry is :seen(sighting) { clock_was_fetched(sighting, clocks) }
+  }
+
+  claim every _, entry in roll.entries {
     every good: Correction? {
-      if is_true(good, sighting, clocks) {
+      if entry is :seen(sighting) and is_true(good, sighting, clocks) {
         any listed in result { identical(listed, corrected(sighting, good)) }
       }
     }
   }
 
-  if clocks is :trusted { return sightings }
-
-  sightings.filter_map(sighting => {
+  roll.entries.filter_map((_, entry) => {
+    :seen(sighting) = entry else return none
     corrected(sighting, correction(sighting, clocks) catch _ { return none })
   })
 }
