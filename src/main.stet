@@ -7,15 +7,13 @@ import io
 import settings
 import system
 import ./calibration_server { CalibrationServer }
-import ./clocks { Clocks }
 import ./gaps { DoesNotMove, Limits }
-import ./gather
 import ./log_server { LogServer }
 import ./period { Period }
 import ./placing { Verdict }
 import ./report
 import ./service
-import ./timing
+import ./survey { Findings }
 import ./wire { Time }
 
 type RunName = Text where not it.is_empty(), "can't be empty"
@@ -47,9 +45,6 @@ fn is_in_order(since: Time?, until: Time?) -> Bool {
   not (since is some(start) and until is some(end) and end.moment <= start.moment)
 }
 
-// `left_out` is none if no period was asked for.
-data Findings { verdicts: List<Verdict>, left_out: Int? }
-
 table Exit      | code: u8 {
   all_placed    | 0
   some_rejected | 1
@@ -67,86 +62,6 @@ fn connect(run: Str) -> (LogServer, CalibrationServer) {
     LogServer { api: service.client(log_url), run },
     CalibrationServer { api: service.client(calibration_url) },
   )
-}
-
-// Fails only if there's no telling what the run's sightings are, or which robot made them, or if a
-// limit is for a frame that doesn't move.
-fn survey(
-  log: LogServer,
-  calibrations: CalibrationServer,
-  limits: Limits,
-  asks_clocks: Bool,
-  period: Period,
-) -> Findings {
-  // Each of the log's sightings has a verdict, or else is outside the period and is counted.
-  claim if succeeds {
-    any LogServer.sightings(_) returned roll {
-      any placing.place_all(kept, sighting_clocks, _, _) returned _ {
-        period.selects(roll, sighting_clocks, kept)
-          and result.verdicts.map(verdict => verdict.key) == kept.entries.keys()
-          and if period.since is none and period.until is none {
-            identical(kept, roll) and result.left_out is none
-          } else {
-            result.left_out is some(count) and result.verdicts.size + count == roll.entries.size
-          }
-      }
-    }
-  }
-
-  // The verdicts are about what was fetched, and the limits on gaps are those that were asked for.
-  claim before placing.place_all(kept, sighting_clocks, rig, recording) {
-    recording.limits == limits
-      and (any LogServer.sightings(_) returned fetched {
-        period.selects(fetched, sighting_clocks, kept)
-      })
-      and (any gather.rig(_, _, _) returned fetched { identical(fetched, rig) })
-      and any gather.recording(_, _, _, _) returned fetched { identical(fetched, recording) }
-  }
-
-  // With --clocks no clock is taken on trust, and without it none is asked for.
-  claim before placing.place_all(_, sighting_clocks, _, recording) {
-    if asks_clocks {
-      (any gather.clocks(_, _, kind, _) returned fetched {
-        kind is :sightings and identical(fetched, sighting_clocks)
-      })
-        and any gather.clocks(_, _, kind, _) returned fetched {
-          kind is :motion and identical(fetched, recording.clocks)
-        }
-    } else {
-      sighting_clocks is :trusted and recording.clocks is :trusted and gather.clocks never called
-    }
-  }
-
-  claim if succeeds {
-    last placing.place_all returned verdicts and identical(result.verdicts, verdicts)
-  }
-
-  setup = log.setup()
-  limits.check(setup.moving)
-  roll = log.sightings()
-  sighting_clocks: Clocks = if asks_clocks {
-    gather.clocks(calibrations, setup.robot, :sightings, timing.frames_to_ask(roll))
-  } else {
-    :trusted
-  }
-
-  total = roll.entries.size
-  kept = period.select(roll, sighting_clocks)
-  observations = timing.all_corrected(kept, sighting_clocks)
-  rig = gather.rig(calibrations, setup, observations)
-  instants = placing.instants_needed(observations, rig)
-  motion_clocks: Clocks = if asks_clocks {
-    gather.clocks(calibrations, setup.robot, :motion, instants.keys())
-  } else {
-    :trusted
-  }
-
-  recording = gather.recording(log, instants, motion_clocks, limits)
-  prove every observation in observations { placing.chain_was_fetched(observation, rig, recording) }
-  Findings {
-    verdicts: placing.place_all(kept, sighting_clocks, rig, recording),
-    left_out: if period.is_whole_run() { none } else { total - kept.entries.size },
-  }
 }
 
 spec fn listing(verdicts: [Verdict]) -> [u8] {
@@ -201,7 +116,7 @@ fn summarize(verdicts: [Verdict], left_out: Int?) -> u8 {
 
 fn main() -> u8 {
   // Unless output was lost, it's exactly one line for each verdict, and the exit code sums them up.
-  claim every survey(_, _, _, _, _) returned findings {
+  claim every survey.run(_, _, _, _, _) returned findings {
     if print_report failed _ {
       result == 5
     } else {
@@ -212,10 +127,10 @@ fn main() -> u8 {
   // A good command line always leads to a report, or to an exit code that says there's none.
   claim cli.read<Options> called
   claim if result is not 2 | 4 {
-    after cli.read<Options>(_, _, _, _, _) returned _ { survey returned _ }
+    after cli.read<Options>(_, _, _, _, _) returned _ { survey.run returned _ }
   }
 
-  claim before survey(_, _, limits, asks_clocks, period) {
+  claim before survey.run(_, _, limits, asks_clocks, period) {
     any cli.read<Options>(_, _, _, _, _) returned options {
       limits.choices == options.max_gap
         and asks_clocks == options.clocks
@@ -229,7 +144,7 @@ fn main() -> u8 {
     return io.report(Exit.bad_setting.code, "sightmap: {e}")
   }
 
-  Findings { verdicts, left_out } = survey(
+  Findings { verdicts, left_out } = survey.run(
     log,
     calibrations,
     Limits { choices: options.max_gap },
