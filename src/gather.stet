@@ -102,7 +102,6 @@ fn copy_moving(edit found: Rig, setup: Setup, frames: [Text]) {
   }
 
   for i, frame in frames {
-    invariant identical(found.fixed, (old found).fixed)
     invariant every other: Text {
       found.moving.get(other)
         == if frames[..i].has(other) and setup.moving.has(other) {
