@@ -4,6 +4,10 @@ Every call is a GET that's answered with status 200 and JSON. Other fields are i
 RFC 3339, and are cut to the microsecond. One whose seconds are 60, as in a leap second, is
 unreadable. Names, ids and cursors are strings.
 
+A server has to take eight connections at once. It should give each answer a Content-Length, or send
+it in chunks, since one with neither isn't tried again if it's cut short by a clean close. README.md
+says what happens when a server is busy or down.
+
 A page that isn't JSON is never salvaged. One bare `NaN`, as Python writes, or one byte that isn't
 UTF-8 fails its whole list, and if that's the sightings there's no report. Send null for a number
 that you lack. In a sighting, that costs only the one record. In a sample or a measurement, it still
@@ -23,6 +27,8 @@ is empty, the rig is unreadable, and there's no report.
 
     {"robot": "rover", "moving": {"camera": "mast", "base": "map"}}
 
+A moving frame's calibrations are never asked for, so a fixed offset needs a frame of its own.
+
 `/sightings?run=RUN` lists the sightings. `x` and `y` are in `frame`, and `label` is optional.
 
     {"id": "s1", "at": "2027-01-05T10:00:00.050Z", "frame": "camera", "x": 2, "y": 0, "label": "cup"}
@@ -34,6 +40,10 @@ its parent frame. If a reset zeroes the base without finding it on the map again
 are placed wrongly, with no warning.
 
     {"at": "2027-01-05T10:00:00Z", "x": 10, "y": 4, "degrees": 90, "epoch": 0}
+
+The server should cut its stamps to the microsecond before it compares them with `from` and `to`.
+Otherwise it can leave out a sample at the very end, and then `--since` or `--until` can change the
+reason that a sighting is rejected for.
 
 An `epoch` can be from -9223372036854775808 to 18446744073709551615. It's read exactly, and two are
 the same only if they're the same number, as `7` and `7.0` are. One outside that range, or with an

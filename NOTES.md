@@ -26,7 +26,7 @@
 
 **Reading records**
 - The servers' APIs, and the rules for their pages, epochs and measurements, are those of API.md.
-  There's no sign-in.
+  There's no sign-in, and up to eight calls run at once.
 - A record that's repeated exactly counts once, whether it's a sighting, a sample or a measurement.
 - One unreadable calibration or clock measurement makes its whole list unavailable. One unreadable
   sample does that to its request.
@@ -38,8 +38,6 @@
   string. It speaks of a surrogate pair only if there's half of one.
 
 **Placing and reporting**
-- The log decides which frames move. A moving frame's calibrations aren't asked for, so a fixed
-  offset needs a frame of its own.
 - A sample at the sighting's very instant is used alone, even beside a gap or a reset.
 - An older calibration or clock measurement doesn't come back when a newer one expires, so the
   sighting is rejected.
@@ -65,9 +63,9 @@
   link's limit later. Motion is only asked for within the years 0000 to 9999, in UTC.
 
 **Retries**
-- A call is tried up to four times, for 10 s each, and up to eight run at once. Those retries are
-  rationed once a server has failed many calls for 10 to 20 s. A Retry-After is obeyed between them,
-  unless the next try would begin 50 s or more into the call. No try has less than its 10 s.
+- A call is tried up to four times, and every try has its full 10 s. Those retries are rationed once
+  a server has failed many calls for 10 to 20 s. A Retry-After is obeyed between them, unless the
+  next try would begin 50 s or more into the call.
 - If those tries find the server down or busy, the call is tried for 5 s more, unless it has taken
   25 s already. It waits for 1 s each time, or for as much of a Retry-After as fits in 5 s.
 - Down or busy means status 429, 502, 503 or 504, or a call that can't connect, hangs or breaks off.

@@ -16,6 +16,17 @@ It may be repeated, and `FRAME=TIME`, split at the last `=`, is for that moving 
 `--max-gap odom=1s --max-gap 50ms`, in either order, allows 1 s for `odom` and 50 ms for the others.
 Of two for one frame, or two bare ones, the last wins.
 
+## Three mistakes that it can't see
+Each of these puts sightings in the wrong place, with no warning, and the exit code can still be 0.
+- **A fixed offset on a moving frame.** If the rig says that a frame moves, its calibrations are
+  ignored. So a fixed offset needs a frame of its own. For a camera that turns on a bracket, log the
+  camera's motion on the frame `bracket`, and calibrate `bracket`.
+- **A clock that steps back.** It repeats some stamps, which can't be told apart. A sighting or a
+  sample with such a stamp may be taken for one from the other side of the step, even with
+  `--clocks`.
+- **A reset that zeroes the base.** Poses after a reset are trusted. If the base starts again from
+  zero without finding itself on the map, every later sighting is misplaced.
+
 ## One period of a run
     tmp/main RUN --since 2027-01-05T10:00:00Z --until 2027-01-05T11:05:00+01:00
 
@@ -45,9 +56,6 @@ measurements means that a clock is right, and a sighting in `map` needs none.
    valid at the true instant. The rules on gaps, resets and turns apply there.
 4. The stamp of each sample that's used, minus that same `ahead_us`, has to fall while that
    measurement applies.
-
-Stamps that a clock repeats by stepping back can't be told apart. A sighting or a sample with such a
-stamp may be taken for one from the other side of the step, with no warning.
 
 ## Leap seconds
 A time whose seconds are 60 is refused, as any unreadable time is. A sighting with one is an
@@ -99,11 +107,18 @@ short.
 A run is held in memory: a million sightings over eight hours at 100 Hz took 1.5 GB and 5 s of CPU,
 or 6 s with two clocks that were measured each second. The motion between sightings that share a
 request is fetched too, so a sighting every 10 s needs most of the motion that one each second does.
+Fields of a sighting that the program ignores, such as a picture, take memory too, even outside the
+period. If a log gives everything the same stamp, the time grows with the square of the run's length.
 
 ## When a server fails
 A failed request costs only the sightings that needed it, within these limits:
 - If an otherwise healthy server is busy or refuses connections for up to 5 s, no sighting is lost.
-- Whatever its Retry-After, one busy answer costs nothing if the server then answers in under 10 s.
+  And whatever its Retry-After, one busy answer costs nothing if the server then answers in under
+  10 s. There are two exceptions to both, which fail their request at once and aren't tried again:
+  an answer with `x-should-retry: false`, and one that gives no length and is cut short by a clean
+  close of the connection.
+- A Retry-After of 50 s or more isn't waited out, so a server with a quota for each minute can cost
+  sightings.
 - The rest of a frame's motion, or of a round of calibrations or clocks, goes unasked only after its
   calls have found the server down or busy for 60 s, with no good answer in between. Those sightings
   say that they weren't asked for. (The sighted frames are one round, their parents the next, and so
