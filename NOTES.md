@@ -68,9 +68,9 @@
   next try would begin 50 s or more into the call.
 - If those tries find the server down or busy, the call is tried for 5 s more, unless it has taken
   25 s already. It waits for 1 s each time, or for as much of a Retry-After as fits in 5 s.
-- Down or busy means status 429, 502, 503 or 504, or a call that can't connect, hangs or breaks off.
-  Any other answer, even a 404, a 500 or one page of a list, starts the server's minute again. So
-  does each new frame or round.
+- A server is down if a call can't connect, hangs or breaks off. Any answer that isn't a busy one,
+  even a 404, a 500 or one page of a list, starts the server's minute again. So does each new frame
+  or round.
 - A pause of the program, however long, counts as at most half a second toward a try, a call or the
   server's minute. It counts in full toward the ration of retries, and toward the 10 s of a TLS
   handshake, which is then tried again.
